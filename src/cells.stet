@@ -1,0 +1,126 @@
+// Gives each connected group of fragments an identifier, and records where it came from.
+import ./groups { Fragment }
+import ./links { Links }
+
+// Identifiers count up from 1, so the same tables and edits always give the same ones.
+pub type CellId = Size
+
+// What an edit did. Both lists are empty if it changed no cell.
+pub data Change { retired: List<CellId> = [], created: List<CellId> = [] }
+
+// `anchor` is any one of the cell's fragments.
+data Birth { anchor: Fragment, parents: List<CellId> }
+
+pub type Cells {
+  pub readonly links: Links,
+  // An empty group's entry is out of date, and is never read.
+  id_of_group: List<CellId>,
+  // There's one for every identifier that was ever given, in order.
+  births: List<Birth>,
+}
+  claim @id_of_group.size == @links.groups.members.size
+  claim every birth in @births { birth.anchor < @links.neighbors.size }
+  // No two groups have the same identifier, since it leads back to its own group.
+  claim every group in @links.groups.group_of {
+    1 <= @id_of_group[group] <= @births.size
+      and @links.groups.group_of[@births[@id_of_group[group] - 1].anchor] == group
+  }
+
+// Numbers the starting cells in the order of their first fragments.
+pub fn Cells.new(take links: Links) -> Cells {
+  var id_of_group = List.filled(links.groups.members.size, CellId(0)), births = List<Birth>()
+  for fragment, group in links.groups.group_of {
+    if id_of_group[group] != 0 { continue }
+    births.push(Birth { anchor: fragment, parents: [] })
+    id_of_group[group] = births.size
+  }
+
+  Cells { links, id_of_group, births }
+}
+
+pub fn Cells.fragment_count(self) -> Size { @links.neighbors.size }
+
+pub fn Cells.last_id(self) -> CellId { @births.size }
+
+pub fn Cells.cell_of(self, fragment: Fragment) -> CellId { @id_of_group[@links.group_of(fragment)] }
+
+pub fn Cells.is_current(self, cell: CellId) -> Bool {
+  claim result == any fragment in 0..@fragment_count() { @cell_of(fragment) == cell }
+
+  1 <= cell <= @last_id() and @cell_of(@births[cell - 1].anchor) == cell
+}
+
+pub fn Cells.fragments(self, cell: CellId) -> read Set<Fragment> {
+  require @is_current(cell)
+  claim every fragment: Fragment {
+    result.has(fragment) == (fragment < @fragment_count() and @cell_of(fragment) == cell)
+  }
+
+  @links.groups.members[@links.group_of(@births[cell - 1].anchor)]
+}
+
+pub fn Cells.parents(self, cell: CellId) -> [CellId] { @births[cell - 1].parents }
+
+// Returns the cell's parents, their parents and so on, oldest first.
+pub fn Cells.ancestors(self, cell: CellId) -> List<CellId> {
+  var found = Set<CellId>(), pending: List<CellId> = [cell]
+  while pending.pop() is some(child) {
+    for parent in @parents(child) {
+      if found.add(parent) { pending.push(parent) }
+    }
+  }
+
+  found.keys().sorted()
+}
+
+// Links two fragments. If they were in different cells, one new cell replaces both.
+pub fn Cells.join(edit self, a: Fragment, b: Fragment) -> Change {
+  require a < @fragment_count(), b < @fragment_count()
+  claim is_exact_change(old self, self, result)
+  claim @links.has(a, b) and @cell_of(a) == @cell_of(b)
+  claim result.retired.is_empty() == ((old self).cell_of(a) == (old self).cell_of(b))
+  claim every cell in result.retired {
+    cell == (old self).cell_of(a) or cell == (old self).cell_of(b)
+  }
+
+  parents: List<CellId> = [min(@cell_of(a), @cell_of(b)), max(@cell_of(a), @cell_of(b))]
+  if not @links.join(a, b) { return Change {} }
+  @births.push(Birth { anchor: a, parents })
+  @id_of_group[@links.group_of(a)] = @births.size
+  Change { retired: parents, created: [@births.size] }
+}
+
+// Removes a link. If no other path connects its ends, two new cells replace theirs, and `a` is in
+// the first.
+pub fn Cells.cut(edit self, a: Fragment, b: Fragment) -> Change {
+  require a < @fragment_count(), @links.has(a, b), a != b
+  claim is_exact_change(old self, self, result)
+  claim not @links.has(a, b)
+  claim result.retired.is_empty() == (@links.group_of(a) == @links.group_of(b))
+  claim every cell in result.retired { cell == (old self).cell_of(a) }
+
+  parents: List<CellId> = [@cell_of(a)]
+  if not @links.cut(a, b) { return Change {} }
+  @id_of_group.push(0)
+  @births.push(Birth { anchor: a, parents })
+  @id_of_group[@links.group_of(a)] = @births.size
+  @births.push(Birth { anchor: b, parents })
+  @id_of_group[@links.group_of(b)] = @births.size
+  Change { retired: parents, created: [@births.size - 1, @births.size] }
+}
+
+// The retired cells' fragments are now in cells whose identifiers have never been used, and every
+// other fragment's cell is as it was.
+pub spec fn is_exact_change(earlier: Cells, later: Cells, change: Change) -> Bool {
+  later.fragment_count() == earlier.fragment_count()
+    and later.last_id() == earlier.last_id() + change.created.size
+    and (every cell in change.retired { 1 <= cell <= earlier.last_id() })
+    and (every cell in change.created { cell > earlier.last_id() and later.is_current(cell) })
+    and every fragment in 0..earlier.fragment_count() {
+      if change.retired.has(earlier.cell_of(fragment)) {
+        change.created.has(later.cell_of(fragment))
+      } else {
+        later.cell_of(fragment) == earlier.cell_of(fragment)
+      }
+    }
+}
