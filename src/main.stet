@@ -4,8 +4,8 @@
 import cli
 import io
 import system
-import ./events { Event, Start }
-import ./tables { Brain }
+import ./follower
+import ./tables
 
 // Applies proofreaders' edits to cells, and publishes the shapes of those that changed.
 data Options {
@@ -13,18 +13,6 @@ data Options {
 }
 
 Options is cli.Cli { folder as "FOLDER" }
-
-const output_batch_bytes = 1 << 16
-
-fn print_starting_cells(brain: Brain) {
-  var lines = ""
-  for cell in 1..=brain.cells.last_id() {
-    lines.add(Event.start(Start { cell, fragments: brain.fragment_names(cell) }).line())
-    if lines.size >= output_batch_bytes { io.write_stdout(replace(edit lines, "")) }
-  }
-
-  io.write_stdout(lines)
-}
 
 fn report(exit_code: u8, message: Str) -> u8 {
   io.report(exit_code, "follower: {system.unquoted_line(message)}")
@@ -39,6 +27,14 @@ fn main() -> u8 {
     }
   }
 
-  print_starting_cells(brain) catch e { return report(3, "output was lost: {e}") }
-  0
+  problems = follower.run(brain) catch stop {
+    return match stop {
+      :input_failed(reason) => report(2, "can't read the edits: {reason}")
+      :output_lost(e) => report(3, "output was lost: {e}")
+      :canceled => report(1, "stopped")
+    }
+  }
+
+  if problems.refused_edits == 0 { return 0 }
+  report(1, "edits refused: {problems.refused_edits}")
 }

@@ -40,3 +40,27 @@ test "a table that's missing or wrong stops the run" with scenarios {
     }
   })
 }
+
+test "a cut makes new cells only once no other path is left" with scenarios {
+  with_brain(() => {
+    expect run_command("brain", input: "cut a b\n\ncut c a\njoin a f\n").stdout
+      == starting_cells + lines([
+        `{"event":"edited","line":1,"retired":[],"created":[]}`,
+        `{"event":"edited","line":3,"retired":[1],"created":[4,5]}`,
+        `{"event":"edited","line":4,"retired":[3,5],"created":[6]}`,
+      ])
+  })
+}
+
+test "a refused edit is reported, and the next is still applied" with scenarios {
+  with_brain(() => {
+    stdout = starting_cells + lines([
+      `{"event":"refused","line":1,"reason":"there's no link between those fragments"}`,
+      `{"event":"edited","line":2,"retired":[],"created":[]}`,
+      `{"event":"refused","line":3,"reason":"the input ended in the middle of this line"}`,
+    ])
+
+    expect run_command("brain", input: "cut a d\njoin a b\njoin a d")
+      == CommandResult { exit_code: 1, stdout, stderr: "follower: edits refused: 2\n" }
+  })
+}

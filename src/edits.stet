@@ -1,0 +1,48 @@
+// Reads a proofreader's edit from a line such as "join a b", and applies it.
+import ./cells { Change }
+import ./groups { Fragment }
+import ./tables { Brain, NameProblem }
+
+pub type Action = join | cut
+pub data Edit { action: Action, a: Fragment, b: Fragment }
+
+pub type Refusal = unfinished_line | not_an_edit | bad_name(NameProblem) | no_such_link
+
+pub fn Refusal.message(self) -> Text {
+  match self {
+    :unfinished_line => "the input ended in the middle of this line"
+    :not_an_edit => "expected join or cut, and then two fragments"
+    :bad_name(problem) => problem.message()
+    :no_such_link => "there's no link between those fragments"
+  }
+}
+
+// Returns none for a blank line or a comment. `line` includes its line ending.
+pub fn parse(line: [u8], brain: Brain) -> Edit? {
+  if line.trim().is_empty() or line.trim().starts_with("#") { return none }
+
+  // What's left of "join 12 34" may be "join 12 3", which is a different edit.
+  if not line.ends_with("\n") { fail Refusal.unfinished_line }
+
+  text = line.utf8() else fail Refusal.not_an_edit
+  words = text.words().list()
+  [verb, first, second] = words else fail Refusal.not_an_edit
+  action = Action.from_name(verb) else fail Refusal.not_an_edit
+  (a, b) = brain.names.find_link_ends(first, second) catch problem {
+    fail Refusal.bad_name(problem)
+  }
+
+  Edit { action, a, b }
+}
+
+pub fn Edit.apply(self, edit brain: Brain) -> Change {
+  claim identical(brain.contacts, old brain.contacts)
+  claim if fails { identical(brain, old brain) }
+  claim if succeeds { cells.is_exact_change(old brain.cells, brain.cells, result) }
+
+  match @action {
+    :join => brain.cells.join(@a, @b)
+    :cut if brain.cells.links.has(@a, @b) => brain.cells.cut(@a, @b)
+    :cut => fail Refusal.no_such_link
+  }
+}
