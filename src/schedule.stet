@@ -1,0 +1,78 @@
+// Decides when to request each changed cell's shape. It's told the time, and uses no ports.
+import sorted { SortedMap }
+import ./cells { CellId }
+
+pub data Job { settles_at: MonotonicTime, is_running: Bool = false }
+
+pub type Schedule {
+  pub readonly settle: Duration,
+  // The cells that are owed a shape.
+  pub readonly jobs: Map<CellId, Job> = Map(),
+  waiting: SortedMap<(MonotonicTime, CellId), ()> = SortedMap.new(),
+}
+  claim @waiting.is_valid()
+  // The jobs that aren't running are all waiting, each under the time that it's due.
+  claim every cell, job in @jobs { job.is_running or @waiting.has((job.due(), cell)) }
+  claim every entry in @waiting.entries() {
+    @jobs.get(entry.key.1) is some(job) and not job.is_running and job.due() == entry.key.0
+  }
+
+pub fn Job.due(self) -> MonotonicTime { @settles_at }
+
+pub fn Schedule.new(settle: Duration) -> Schedule { Schedule { settle } }
+
+pub fn Schedule.remove(edit self, cell: CellId) {
+  claim not @jobs.has(cell) and @settle == old @settle
+  claim every other: CellId { other == cell or @jobs.get(other) == (old @jobs).get(other) }
+
+  job = @jobs.swap_remove(cell) else return
+  _ = @waiting.remove((job.due(), cell))
+}
+
+fn Schedule.put(edit self, cell: CellId, job: Job) {
+  claim @jobs.get(cell) == job and @settle == old @settle
+  claim every other: CellId { other == cell or @jobs.get(other) == (old @jobs).get(other) }
+
+  @remove(cell)
+  @jobs[cell] = job
+  if not job.is_running { _ = @waiting.put((job.due(), cell), ()) }
+}
+
+pub fn Schedule.add(edit self, cell: CellId, now: MonotonicTime) {
+  @put(cell, Job { settles_at: now + @settle })
+}
+
+// An edit that changes no cell still shows that someone is at work there, as when it's the first of
+// several cuts through a ring. A job that's running carries on, since its fragments are the same.
+pub fn Schedule.postpone(edit self, cell: CellId, now: MonotonicTime) {
+  job = @jobs.get(cell) else return
+  @put(cell, Job { ..job, settles_at: now + @settle })
+}
+
+// Stops waiting for further edits, once there can't be any.
+pub fn Schedule.settle_all(edit self, now: MonotonicTime) {
+  for cell, job in copy @jobs {
+    @put(cell, Job { ..job, settles_at: min(job.settles_at, now) })
+  }
+}
+
+pub fn Schedule.next_due(self) -> MonotonicTime? { (try @waiting.first()).key.0 }
+
+// Returns the cell that has been due the longest, and marks it as running.
+pub fn Schedule.start_next(edit self, now: MonotonicTime) -> CellId? {
+  claim if result is some(cell) {
+    (old @jobs).get(cell) is some(job)
+      and not job.is_running
+      and job.settles_at <= now
+      and @jobs.get(cell) == Job { ..job, is_running: true }
+  }
+
+  claim if result is none {
+    every _, job in @jobs { job.is_running or job.due() > now }
+  }
+
+  (due, cell) = (try @waiting.first()).key
+  if due > now { return none }
+  @put(cell, Job { ..@jobs[cell], is_running: true })
+  cell
+}
