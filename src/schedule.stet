@@ -1,6 +1,6 @@
 // Decides when to request each changed cell's shape. It's told the time, and uses no ports.
 import sorted { SortedMap }
-import ./cells { CellId }
+import ./cells { CellId, Change }
 
 pub data Job { settles_at: MonotonicTime, is_running: Bool = false }
 
@@ -19,7 +19,15 @@ pub type Schedule {
 
 pub fn Job.due(self) -> MonotonicTime { @settles_at }
 
-pub fn Schedule.new(settle: Duration) -> Schedule { Schedule { settle } }
+spec fn has_same_cells(a: Schedule, b: Schedule) -> Bool {
+  every cell: CellId { a.jobs.has(cell) == b.jobs.has(cell) }
+}
+
+pub fn Schedule.new(settle: Duration) -> Schedule {
+  claim result.jobs.is_empty()
+
+  Schedule { settle }
+}
 
 pub fn Schedule.remove(edit self, cell: CellId) {
   claim not @jobs.has(cell) and @settle == old @settle
@@ -38,19 +46,53 @@ fn Schedule.put(edit self, cell: CellId, job: Job) {
   if not job.is_running { _ = @waiting.put((job.due(), cell), ()) }
 }
 
-pub fn Schedule.add(edit self, cell: CellId, now: MonotonicTime) {
+fn Schedule.add(edit self, cell: CellId, now: MonotonicTime) {
+  claim every other: CellId {
+    @jobs.has(other) == (other == cell or (old @jobs).has(other))
+  }
+
+  claim @jobs.get(cell) is some(job) and job.settles_at == now + @settle
+
   @put(cell, Job { settles_at: now + @settle })
+}
+
+pub fn Schedule.follow(edit self, change: Change, now: MonotonicTime) {
+  claim every cell: CellId {
+    @jobs.has(cell)
+      == (change.created.has(cell) or ((old @jobs).has(cell) and not change.retired.has(cell)))
+  }
+
+  for at, retired in change.retired {
+    invariant every cell: CellId {
+      @jobs.has(cell) == ((old @jobs).has(cell) and not change.retired[..at].has(cell))
+    }
+
+    @remove(retired)
+  }
+
+  spec surviving = @jobs
+  for at, created in change.created {
+    invariant every cell: CellId {
+      @jobs.has(cell) == (surviving.has(cell) or change.created[..at].has(cell))
+    }
+
+    @add(created, now)
+  }
 }
 
 // An edit that changes no cell still shows that someone is at work there, as when it's the first of
 // several cuts through a ring. A job that's running carries on, since its fragments are the same.
 pub fn Schedule.postpone(edit self, cell: CellId, now: MonotonicTime) {
+  claim has_same_cells(self, old self)
+
   job = @jobs.get(cell) else return
   @put(cell, Job { ..job, settles_at: now + @settle })
 }
 
 // Stops waiting for further edits, once there can't be any.
 pub fn Schedule.settle_all(edit self, now: MonotonicTime) {
+  claim has_same_cells(self, old self)
+
   for cell, job in copy @jobs {
     @put(cell, Job { ..job, settles_at: min(job.settles_at, now) })
   }
@@ -60,6 +102,7 @@ pub fn Schedule.next_due(self) -> MonotonicTime? { (try @waiting.first()).key.0 
 
 // Returns the cell that has been due the longest, and marks it as running.
 pub fn Schedule.start_next(edit self, now: MonotonicTime) -> CellId? {
+  claim has_same_cells(self, old self)
   claim if result is some(cell) {
     (old @jobs).get(cell) is some(job)
       and not job.is_running

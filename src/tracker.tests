@@ -1,0 +1,40 @@
+import ./edits { Action }
+import ./events { Event }
+
+const now = MonotonicTime.distant_past() + 1h
+
+fn three_cells() -> Tracker {
+  Tracker.new(tables.parse("fragment\nx\ny\nz\n", "a,b\n", "pre,post\nx,z\ny,z\nz,y\nx,y\n"), 5s)
+}
+
+fn Tracker.make(edit self, action: Action, a: Size, b: Size) {
+  _ = @apply(Edit { action, a, b }, now)
+}
+
+test "a shape is published once, with its contacts and ancestry" {
+  var tracker = three_cells()
+  tracker.make(:join, 1, 0)
+  expect tracker.start_next(now + 5s) == 4
+  expect tracker.accept(4, "mesh\n") is some(shape)
+    and Event.shape(shape).line()
+      == `{"event":"shape","cell":4,"fragments":["x","y"],"parents":[1,2],"ancestors":[1,2],`
+        + `"outputs":[{"cell":3,"contacts":2},{"cell":4,"contacts":1}],`
+        + `"inputs":[{"cell":3,"contacts":1},{"cell":4,"contacts":1}],"shape":"mesh\n"}`
+        + "\n"
+  expect tracker.accept(4, "mesh") is none
+}
+
+test "a shape that comes after its cell was retired is dropped" {
+  var tracker = three_cells()
+  tracker.make(:join, 0, 1)
+  expect tracker.start_next(now + 5s) == 4
+  tracker.make(:join, 1, 2)
+  expect tracker.accept(4, "mesh") is none and tracker.start_next(now + 5s) == 5
+}
+
+test "an edit that changes no cell still delays its request" {
+  var tracker = three_cells()
+  tracker.make(:join, 0, 1)
+  _ = tracker.apply(Edit { action: :join, a: 0, b: 1 }, now + 4s)
+  expect tracker.start_next(now + 8s) is none and tracker.start_next(now + 9s) == 4
+}
