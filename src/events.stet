@@ -4,7 +4,7 @@ import ./cells { CellId }
 import ./contacts { Ends }
 import ./tables { Brain }
 
-pub type Event = start(Start) | edited(Edited) | refused(Refused) | shape(Shape)
+pub type Event = start(Start) | edited(Edited) | refused(Refused) | shape(Shape) | failed(Failed)
 
 pub Event is Json { tag = :member("event") }
 
@@ -15,6 +15,9 @@ pub data Start { cell: CellId, fragments: List<Text> }
 pub data Edited { line: Size, retired: List<CellId>, created: List<CellId> }
 
 pub data Refused { line: Size, reason: Text }
+
+// No helper could make this cell's shape.
+pub data Failed { cell: CellId, reason: Text }
 
 // The fields are read-only, so that other modules have to go through `Shape.new`.
 pub type Shape {

@@ -1,53 +1,125 @@
-// The event loop, which owns all the state.
+// The event loop, which owns all the state. It waits for edits, helpers and timers at once.
 import io
 import streams
 import system
+import tasks
+import ./cells { CellId }
 import ./edits
-import ./events { Edited, Event, Refused, Start }
-import ./tables { Brain }
+import ./events { Edited, Event, Failed, Refused, Start }
+import ./helpers { Answer, Helpers }
+import ./tracker { Tracker }
 
 const chunk_bytes = 1 << 16
 
-pub type Stop = input_failed(system.FsError) | output_lost(io.Error) | canceled
+pub type Stop = input_failed(system.FsError) | output_lost(io.Error) | cannot_run(Text) | canceled
 
 // What went wrong in a run that reached the end of its input.
-pub data Problems { refused_edits: Int = 0 }
+pub data Problems { refused_edits: Int = 0, failed_shapes: Int = 0 }
 
 type Follower {
-  brain: Brain,
+  state: Tracker,
+  pool: Helpers,
   input: streams.LineReader,
   has_input_ended: Bool = false,
   problems: Problems = Problems {},
 }
 
-// Follows the edits on standard input until it ends.
-pub fn run(take brain: Brain) -> Problems {
-  var follower = Follower { brain, input: streams.LineReader.new(system.no_limit) }
-  follower.print_starting_cells()
-  while not follower.has_input_ended {
-    match Stdin.read(chunk_bytes) {
-      :ok(chunk) => follower.apply_input(chunk)
-      :closed => {
-        follower.has_input_ended = true
-        follower.apply_input([])
-      }
-      :failed(reason) => fail Stop.input_failed(reason)
-      :malformed => fail Stop.input_failed(:other)
-      :timed_out | :canceled => fail Stop.canceled
-    }
+// Follows the edits on standard input, until it has ended and no cell is owed a shape.
+pub fn run(take state: Tracker, options: helpers.Options) -> Problems {
+  var follower = Follower {
+    state,
+    pool: Helpers.new(options),
+    input: streams.LineReader.new(system.no_limit),
+  }
+
+  follower.follow() catch stop {
+    follower.pool.stop_all()
+    fail stop
   }
 
   follower.problems
 }
 
+fn Follower.follow(edit self) {
+  @print_starting_cells()
+  while not (@has_input_ended and @state.schedule.jobs.is_empty() and @pool.is_idle()) {
+    if tasks.is_canceled() { fail Stop.canceled }
+    match @wait() {
+      :ok(chunk) => @apply_input(chunk)
+      :closed => {
+        @has_input_ended = true
+        @apply_input([])
+        @state.end_edits(Clock.monotonic())
+      }
+      :failed(reason) => fail Stop.input_failed(reason)
+      :malformed => fail Stop.input_failed(:other)
+      // Edits come first, since one that's waiting to be read may retire any cell. So other work is
+      // done only when there's no input, and a step at a time.
+      :timed_out | :canceled => @work_on_shapes()
+    }
+  }
+}
+
+// Returns the next input, or `:canceled` if a helper or a timer needs attention and there's none.
+fn Follower.wait(edit self) -> Stdin.read {
+  delay = @time_until_work()
+  has_input_ended = @has_input_ended
+  tasks.cancel_when_with(
+    edit @pool,
+    () => tasks.cancel_when(() => read_input(has_input_ended), () => { _ = tasks.sleep(delay) }),
+    (edit pool) => pool.wait(),
+  )
+}
+
+fn read_input(has_ended: Bool) -> Stdin.read {
+  if not has_ended { return Stdin.read(chunk_bytes) }
+  _ = tasks.sleep(forever)
+  :canceled
+}
+
+fn Follower.time_until_work(self) -> Duration {
+  if @pool.has_answer() { return 0s }
+  if not @pool.has_room() { return forever }
+  due = @state.schedule.next_due() else return forever
+  max(due - Clock.monotonic(), 0s)
+}
+
+fn Follower.work_on_shapes(edit self) {
+  if @pool.take_answer() is some((cell, answer)) {
+    @handle_answer(cell, answer)
+  } else if @pool.has_room() and @state.start_next(Clock.monotonic()) is some(cell) {
+    @pool.start(cell, @state.brain.fragment_names(cell))
+  }
+}
+
+fn Follower.handle_answer(edit self, cell: CellId, take answer: Answer) {
+  match take answer {
+    :shape(text) => if @state.accept(cell, text) is some(shape) {
+      @print(Event.shape(shape).line())
+    }
+    :failed(reason) => if @state.record_failure(cell) {
+      @problems.failed_shapes += 1
+      @print(Event.failed(Failed { cell, reason }).line())
+    }
+    :cannot_run(reason) => fail Stop.cannot_run(reason)
+  }
+}
+
+// Helpers are served while this waits, or a slow reader would make them run out of time.
 fn Follower.print(edit self, lines: Str) {
-  io.write_stdout(lines) catch e { fail Stop.output_lost(e) }
+  tasks.cancel_when_with(
+    edit @pool,
+    () => io.write_stdout(lines),
+    (edit pool) => while not tasks.is_canceled() { pool.wait() },
+  ) catch e {
+    fail Stop.output_lost(e)
+  }
 }
 
 fn Follower.print_starting_cells(edit self) {
   var lines = ""
-  for cell in 1..=@brain.cells.last_id() {
-    lines.add(Event.start(Start { cell, fragments: @brain.fragment_names(cell) }).line())
+  for cell in 1..=@state.brain.cells.last_id() {
+    lines.add(Event.start(Start { cell, fragments: @state.brain.fragment_names(cell) }).line())
     if lines.size >= chunk_bytes { @print(replace(edit lines, "")) }
   }
 
@@ -71,8 +143,9 @@ fn Follower.next_line(edit self, edit chunk: List<u8>) -> Bool {
 fn Follower.apply_line(edit self) -> Event? {
   line = @input.number
   {
-    next = try edits.parse(@input.line_with_ending(), @brain)
-    change = next.apply(edit @brain)
+    next = try edits.parse(@input.line_with_ending(), @state.brain)
+    change = @state.apply(next, Clock.monotonic())
+    for cell in change.retired { @pool.cancel(cell) }
     Event.edited(Edited { line, retired: change.retired, created: change.created })
   } catch refusal {
     @problems.refused_edits += 1

@@ -1,18 +1,31 @@
-// follower FOLDER
+// follower FOLDER --helper PROGRAM [options]
 //
 // Follows the edits on standard input, and reports on standard output. README.md has the formats.
 import cli
 import io
 import system
 import ./follower
+import ./helpers
 import ./tables
+import ./tracker { Tracker }
 
 // Applies proofreaders' edits to cells, and publishes the shapes of those that changed.
 data Options {
-  folder: cli.File,  // where fragments.csv, links.csv and contacts.csv are
+  folder: cli.File,     // where fragments.csv, links.csv and contacts.csv are
+  helper: cli.Setting,  // the program that makes a cell's shape
+  jobs: Jobs = 4,       // how many helpers may run at once
+  settle: Delay = 5s,   // how long a cell has to go unedited before its shape is requested
+  timeout: Timeout?,    // how long a helper may take, if there's to be a limit
 }
 
-Options is cli.Cli { folder as "FOLDER" }
+Options is cli.Cli {
+  folder as "FOLDER"
+  helper as "--helper PROGRAM"
+}
+
+type Jobs = Size where it >= 1
+type Delay = Duration where it >= 0s
+type Timeout = Duration where it > 0s
 
 fn report(exit_code: u8, message: Str) -> u8 {
   io.report(exit_code, "follower: {system.unquoted_line(message)}")
@@ -27,14 +40,21 @@ fn main() -> u8 {
     }
   }
 
-  problems = follower.run(brain) catch stop {
+  pool = helpers.Options {
+    program: options.helper,
+    max_running: options.jobs,
+    time_limit: options.timeout else forever,
+  }
+
+  problems = follower.run(Tracker.new(brain, options.settle), pool) catch stop {
     return match stop {
       :input_failed(reason) => report(2, "can't read the edits: {reason}")
       :output_lost(e) => report(3, "output was lost: {e}")
+      :cannot_run(reason) => report(2, "can't run {options.helper.text()}: {reason}")
       :canceled => report(1, "stopped")
     }
   }
 
-  if problems.refused_edits == 0 { return 0 }
-  report(1, "edits refused: {problems.refused_edits}")
+  if problems.refused_edits == 0 and problems.failed_shapes == 0 { return 0 }
+  report(1, "edits refused: {problems.refused_edits}, shapes failed: {problems.failed_shapes}")
 }

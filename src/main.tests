@@ -1,5 +1,20 @@
-// These tests run the real main on a simulated machine.
-import server/scenarios { CommandResult, run_command, write_file }
+// These tests run the real main on a simulated machine, with simulated helpers.
+import exec { Script }
+import json
+import sim
+import tasks
+import server/scenarios { CommandResult, HostProcess, run_command, start_command, write_file }
+import ./events
+
+with scenarios
+
+// The helper takes 10 s, and its shape is the cell's identifier and fragments, as in "4: a b".
+fn mesh() -> u8 {
+  fragments = io.read_stdin() catch _ { return 1 }
+  if tasks.sleep(10s) is not :woke { return 1 }
+  Console.print("{Env.args()[0]}: {fragments.utf8_lossy().lines().join(" ")}")
+  0
+}
 
 // Cell 1 is the ring a-b-c, cell 2 is d-e, and cell 3 is f.
 fn with_brain(scene: fn()) {
@@ -9,8 +24,11 @@ fn with_brain(scene: fn()) {
     ("brain/contacts.csv", "pre,post\na,d\na,d\nb,e\ne,f\nf,c\n"),
   ]
 
-  scenarios.run(main, autostart: false, files: files, scene)
+  sim.set_max_delay(0ms)
+  scenarios.run(main, autostart: false, files: files, other_programs: _ => mesh(), scene)
 }
+
+const usual = "brain --helper mesh"
 
 fn lines(each_line: [Str]) -> Text { each_line.map(line => "{line}\n").join("") }
 
@@ -20,39 +38,68 @@ const starting_cells = lines([
   `{"event":"start","cell":3,"fragments":["f"]}`,
 ])
 
-test "with no edits, only the starting cells are printed" with scenarios {
+fn events_in(stdout: Str) -> List<events.Event> {
+  stdout.lines().map(line => json.try_decode<events.Event>(line) else panic("not an event: {line}"))
+}
+
+fn shapes_in(stdout: Str) -> List<Text> {
+  events_in(stdout)
+    .filter_map(event => if event is :shape(it) { copy it.shape.trim() } else { none })
+}
+
+// The cells that helpers have been started for, in order.
+fn requests() -> Text {
+  Exec.calls.filter(call => call[0] == "mesh").map(call => copy call[1]).join(" ")
+}
+
+fn pass(time: Duration) { _ = tasks.sleep(time) }
+
+fn finish(process: HostProcess) -> Int? {
+  process.close_input()
+  process.wait_for_exit(1h)
+}
+
+test "with no edits, only the starting cells are printed" {
   with_brain(() => {
-    expect run_command("brain") == CommandResult { stdout: starting_cells }
+    expect run_command(usual) == CommandResult { stdout: starting_cells }
   })
 }
 
-test "a table that's missing or wrong stops the run" with scenarios {
+test "a table that's missing or wrong stops the run" {
   with_brain(() => {
-    expect run_command("lost") == CommandResult {
+    expect run_command("lost --helper mesh") == CommandResult {
       exit_code: 2,
       stderr: "follower: \"lost/fragments.csv\": no such file or folder\n",
     }
 
     write_file("brain/links.csv", "a,b\na,z\n")
-    expect run_command("brain") == CommandResult {
+    expect run_command(usual) == CommandResult {
       exit_code: 2,
       stderr: "follower: links.csv: line 2: there's no fragment z\n",
     }
   })
 }
 
-test "a cut makes new cells only once no other path is left" with scenarios {
+test "a cut makes new cells only once no other path is left" {
   with_brain(() => {
-    expect run_command("brain", input: "cut a b\n\ncut c a\njoin a f\n").stdout
-      == starting_cells + lines([
-        `{"event":"edited","line":1,"retired":[],"created":[]}`,
-        `{"event":"edited","line":3,"retired":[1],"created":[4,5]}`,
-        `{"event":"edited","line":4,"retired":[3,5],"created":[6]}`,
-      ])
+    stdout = starting_cells + lines([
+      `{"event":"edited","line":1,"retired":[],"created":[]}`,
+      `{"event":"edited","line":3,"retired":[1],"created":[4,5]}`,
+      `{"event":"edited","line":4,"retired":[3,5],"created":[6]}`,
+      `{"event":"shape","cell":4,"fragments":["b","c"],"parents":[1],"ancestors":[1],`
+        + `"outputs":[{"cell":2,"contacts":1}],"inputs":[{"cell":6,"contacts":1}],`
+        + `"shape":"4: b c\n"}`,
+      `{"event":"shape","cell":6,"fragments":["a","f"],"parents":[3,5],"ancestors":[1,3,5],`
+        + `"outputs":[{"cell":2,"contacts":2},{"cell":4,"contacts":1}],`
+        + `"inputs":[{"cell":2,"contacts":1}],"shape":"6: a f\n"}`,
+    ])
+
+    expect run_command("{usual} --jobs 1", input: "cut a b\n\ncut c a\njoin a f\n")
+      == CommandResult { stdout }
   })
 }
 
-test "a refused edit is reported, and the next is still applied" with scenarios {
+test "a refused edit is reported, and the next is still applied" {
   with_brain(() => {
     stdout = starting_cells + lines([
       `{"event":"refused","line":1,"reason":"there's no link between those fragments"}`,
@@ -60,7 +107,71 @@ test "a refused edit is reported, and the next is still applied" with scenarios 
       `{"event":"refused","line":3,"reason":"the input ended in the middle of this line"}`,
     ])
 
-    expect run_command("brain", input: "cut a d\njoin a b\njoin a d")
-      == CommandResult { exit_code: 1, stdout, stderr: "follower: edits refused: 2\n" }
+    expect run_command(usual, input: "cut a d\njoin a b\njoin a d") == CommandResult {
+      exit_code: 1,
+      stdout,
+      stderr: "follower: edits refused: 2, shapes failed: 0\n",
+    }
+  })
+}
+
+test "a cell that's being edited waits, and doesn't hold up one that has settled" {
+  with_brain(() => {
+    process = start_command(usual)
+    process.type_text("join a f\ncut d e\n")
+    pass(4s)
+    process.type_text("cut a b\njoin d")
+    pass(500ms)
+    expect requests() == ""
+    pass(1s)
+    expect requests() == "5 6"
+    pass(4s)
+    expect requests() == "5 6 4"
+
+    pass(6s)
+    expect shapes_in(process.stdout()).sorted() == ["5: d", "6: e"]
+    process.type_text(" e\n")
+    expect finish(process) == 0
+    expect shapes_in(process.stdout())[2..] == ["4: a b c f", "7: d e"]
+  })
+}
+
+test "the helper of a cell that vanishes is stopped, and its place is used again" {
+  with_brain(() => {
+    process = start_command("{usual} --jobs 1 --settle 1s")
+    process.type_text("join a d\n")
+    pass(2s)
+    process.type_text("join a f\n")
+    pass(1500ms)
+    expect Exec.signals.has(:term) and requests() == "4 5"
+    expect finish(process) == 0 and shapes_in(process.stdout()) == ["5: a b c d e f"]
+  })
+}
+
+test "no more helpers run at once than --jobs allows" {
+  with_brain(() => {
+    process = start_command("{usual} --jobs 3", piped_input: "cut d e\ncut a b\ncut a c\n")
+    pass(9s)
+    expect requests() == "4 5 6"
+    expect process.wait_for_exit(12s) == 0 and shapes_in(process.stdout()).size == 4
+  })
+}
+
+test "a helper that fails has none of its output published" {
+  with_brain(() => {
+    Exec.register("mesh", Script { steps: [:stdout("half a mesh")], code: 3 }, ["4"])
+    run = run_command(usual, input: "cut d e\n")
+    expect run.exit_code == 1 and shapes_in(run.stdout) == ["5: e"]
+    expect run.stdout.contains(
+      `{"event":"failed","cell":4,"reason":"the helper exited with code 3"}`
+    )
+  })
+}
+
+test "a helper that's missing stops the run" {
+  with_brain(() => {
+    Exec.only_scripts = true
+    run = run_command(usual, input: "cut d e\n")
+    expect run.exit_code == 2 and run.stderr == "follower: can't run mesh: no such file or folder\n"
   })
 }

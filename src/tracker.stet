@@ -50,3 +50,10 @@ pub fn Tracker.accept(edit self, cell: CellId, take shape: Text) -> Shape? {
   @schedule.remove(cell)
   Shape.new(@brain, cell, shape)
 }
+
+// Takes note that a helper failed, and returns true if its cell will now never have a shape.
+pub fn Tracker.record_failure(edit self, cell: CellId) -> Bool {
+  was_owed = @is_owed(cell)
+  @schedule.remove(cell)
+  was_owed
+}

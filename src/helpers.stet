@@ -1,0 +1,103 @@
+// Runs the helpers: one process for each shape, several at a time.
+import children { Children }
+import cli
+import exec
+import ./cells { CellId }
+
+pub data Options { program: cli.Setting, max_running: Size, time_limit: Duration }
+
+// How long a helper has to clean up, between SIGTERM and SIGKILL.
+pub const grace = 2s
+
+pub type Answer =
+  | shape(Text)
+  | failed(Text)
+  | cannot_run(Text)  // No other cell would fare better.
+
+pub type Helpers {
+  options: Options,
+  processes: Children<CellId>,
+  // What each process has printed so far. One that's being stopped is here until it has exited.
+  outputs: Map<CellId, List<u8>> = Map(),
+  answers: Deque<(CellId, Answer)> = Deque(),
+}
+
+pub fn Helpers.new(options: Options) -> Helpers {
+  // A process's whole input goes in one send, which needs no room in a queue.
+  Helpers { options, processes: Children<CellId>.new(0) }
+}
+
+// An answer keeps its place until it's taken, so that they can't pile up behind a slow reader.
+fn Helpers.places_taken(self) -> Int { @outputs.size + @answers.size }
+
+pub fn Helpers.has_room(self) -> Bool { @places_taken() < @options.max_running }
+
+pub fn Helpers.is_idle(self) -> Bool { @places_taken() == 0 }
+
+pub fn Helpers.has_answer(self) -> Bool { not @answers.is_empty() }
+
+pub fn Helpers.take_answer(edit self) -> (CellId, Answer)? { @answers.pop_front() }
+
+pub fn Helpers.start(edit self, cell: CellId, fragments: [Text]) {
+  require @has_room()
+
+  how = exec.Start {
+    input: :pipe,
+    output: :pipe,
+    error: :inherit,
+    group: :tree(0s),  // Stopping a script also stops whatever it started.
+    input_permit: exec.any_input(),
+  }
+
+  started = exec.start("{@options.program.setting()} {cell}", how)
+  if not @processes.add(cell, started, @options.time_limit, exec.StopOptions { grace }) {
+    panic("a cell has one helper at a time")
+  }
+
+  @outputs[cell] = []
+
+  // A send is only refused if the process didn't start, which `wait` then reports.
+  _ = @processes.send(cell, fragments.join("\n") + "\n")
+  @processes.close(cell)
+}
+
+// Stops the cell's helper, if it has one. Its answer still comes, and has to be ignored.
+pub fn Helpers.cancel(edit self, cell: CellId) {
+  if @outputs.has(cell) { @processes.stop(cell) }
+}
+
+pub fn Helpers.stop_all(edit self) { @processes.stop_all() }
+
+// Feeds and reads the helpers until one has something to say. Canceling this loses nothing.
+pub fn Helpers.wait(edit self) {
+  @processes.wait()
+  while @processes.next() is some(event) {
+    match event {
+      :output(cell, bytes) => @outputs[cell].extend(bytes)
+      :exited(cell, ending) => {
+        output = @outputs.swap_remove(cell) else panic("every process has an entry")
+        @answers.push_back((cell, answer_of(ending, output)))
+      }
+      :error(_, _) | :writable(_) => {}
+    }
+  }
+}
+
+fn answer_of(ending: exec.RunResult, take output: List<u8>) -> Answer {
+  // What a helper printed before it failed may be part of a shape.
+  claim if result is :shape(_) { ending.status == :exited(0) and ending.complete }
+
+  match ending.status {
+    :exited(0) if not ending.complete => :failed("the helper left a process running")
+    :exited(0) if output.trim().is_empty() => :failed("the helper printed nothing")
+    :exited(0) => :shape(output.into_text() else return :failed("the helper's output isn't UTF-8"))
+    :exited(code) => :failed("the helper exited with code {code}")
+    :killed(signal) => :failed("the helper was killed by signal {signal}")
+    :timed_out => :failed("the helper took too long")
+    :needs_terminal => :failed("the helper tried to use the terminal")
+    :too_large | :canceled => :failed("the helper was stopped")
+    :not_runnable => :cannot_run("it isn't a program")
+    :failed(reason) if reason is :missing | :denied => :cannot_run("{reason}")
+    :failed(reason) => :failed("the helper didn't start: {reason}")
+  }
+}

@@ -1,0 +1,15 @@
+test "only the whole output of a helper that succeeded is a shape" {
+  succeeded = exec.RunResult { status: :exited(0), complete: true }
+  expect answer_of(succeeded, copy "mesh".bytes) == :shape("mesh")
+  expect answer_of(succeeded, ['\n']) == :failed("the helper printed nothing")
+  expect answer_of(succeeded, [0xff]) == :failed("the helper's output isn't UTF-8")
+  expect answer_of(exec.RunResult { ..succeeded, complete: false }, copy "me".bytes)
+    == :failed("the helper left a process running")
+  expect answer_of(exec.RunResult { ..succeeded, status: :killed(9) }, copy "me".bytes)
+    == :failed("the helper was killed by signal 9")
+}
+
+test "a system that's out of processes doesn't stop the run, but a missing program does" {
+  expect answer_of(exec.RunResult { status: :failed(:busy) }, []) is :failed(_)
+  expect answer_of(exec.RunResult { status: :failed(:missing) }, []) is :cannot_run(_)
+}
