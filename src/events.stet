@@ -16,7 +16,7 @@ pub data Edited { line: Size, retired: List<CellId>, created: List<CellId> }
 
 pub data Refused { line: Size, reason: Text }
 
-// No helper could make this cell's shape.
+// Every attempt at this cell's shape failed, and `reason` is the last one's.
 pub data Failed { cell: CellId, reason: Text }
 
 // The fields are read-only, so that other modules have to go through `Shape.new`.

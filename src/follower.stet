@@ -97,7 +97,7 @@ fn Follower.handle_answer(edit self, cell: CellId, take answer: Answer) {
     :shape(text) => if @state.accept(cell, text) is some(shape) {
       @print(Event.shape(shape).line())
     }
-    :failed(reason) => if @state.record_failure(cell) {
+    :failed(reason) => if @state.record_failure(cell, Clock.monotonic()) {
       @problems.failed_shapes += 1
       @print(Event.failed(Failed { cell, reason }).line())
     }

@@ -6,16 +6,19 @@ import io
 import system
 import ./follower
 import ./helpers
+import ./schedule { Policy }
 import ./tables
 import ./tracker { Tracker }
 
 // Applies proofreaders' edits to cells, and publishes the shapes of those that changed.
 data Options {
-  folder: cli.File,     // where fragments.csv, links.csv and contacts.csv are
-  helper: cli.Setting,  // the program that makes a cell's shape
-  jobs: Jobs = 4,       // how many helpers may run at once
-  settle: Delay = 5s,   // how long a cell has to go unedited before its shape is requested
-  timeout: Timeout?,    // how long a helper may take, if there's to be a limit
+  folder: cli.File,          // where fragments.csv, links.csv and contacts.csv are
+  helper: cli.Setting,       // the program that makes a cell's shape
+  jobs: AtLeastOne = 4,      // how many helpers may run at once
+  settle: Delay = 5s,        // how long a cell has to go unedited before its shape is requested
+  timeout: Timeout?,         // how long a helper may take, if there's to be a limit
+  attempts: AtLeastOne = 3,  // how many times to try each shape
+  retry_delay: Delay = 5s,   // how long to wait after a helper fails
 }
 
 Options is cli.Cli {
@@ -23,7 +26,7 @@ Options is cli.Cli {
   helper as "--helper PROGRAM"
 }
 
-type Jobs = Size where it >= 1
+type AtLeastOne = Size where it >= 1
 type Delay = Duration where it >= 0s
 type Timeout = Duration where it > 0s
 
@@ -46,7 +49,13 @@ fn main() -> u8 {
     time_limit: options.timeout else forever,
   }
 
-  problems = follower.run(Tracker.new(brain, options.settle), pool) catch stop {
+  policy = Policy {
+    settle: options.settle,
+    attempts: options.attempts,
+    retry_delay: options.retry_delay,
+  }
+
+  problems = follower.run(Tracker.new(brain, policy), pool) catch stop {
     return match stop {
       :input_failed(reason) => report(2, "can't read the edits: {reason}")
       :output_lost(e) => report(3, "output was lost: {e}")

@@ -161,10 +161,31 @@ test "a helper that fails has none of its output published" {
   with_brain(() => {
     Exec.register("mesh", Script { steps: [:stdout("half a mesh")], code: 3 }, ["4"])
     run = run_command(usual, input: "cut d e\n")
-    expect run.exit_code == 1 and shapes_in(run.stdout) == ["5: e"]
+    expect run.exit_code == 1 and shapes_in(run.stdout) == ["5: e"] and requests() == "4 5 4 4"
     expect run.stdout.contains(
       `{"event":"failed","cell":4,"reason":"the helper exited with code 3"}`
     )
+  })
+}
+
+test "a helper that hangs is killed at its time limit, and then tried again" {
+  with_brain(() => {
+    Exec.register_once("mesh", Script { steps: [:sleep(24h)], ignores_signals: true })
+    process = start_command("{usual} --timeout 1m --retry-delay 30s", piped_input: "join a d\n")
+    pass(90s)
+    expect Exec.signals.has(:kill) and requests() == "4"
+    expect process.wait_for_exit(15s) == 0 and shapes_in(process.stdout()) == ["4: a b c d e"]
+  })
+}
+
+test "a cell that vanishes while it waits for a retry isn't tried again" {
+  with_brain(() => {
+    Exec.register("mesh", Script { code: 1 }, ["4"])
+    process = start_command("{usual} --settle 0s")
+    process.type_text("join a d\n")
+    pass(1s)
+    process.type_text("join a f\n")
+    expect finish(process) == 0 and requests() == "4 5"
   })
 }
 

@@ -2,10 +2,17 @@
 import sorted { SortedMap }
 import ./cells { CellId, Change }
 
-pub data Job { settles_at: MonotonicTime, is_running: Bool = false }
+pub data Policy { settle: Duration, attempts: Size = 1, retry_delay: Duration = 0s }
+
+pub data Job {
+  settles_at: MonotonicTime,
+  retries_at: MonotonicTime = MonotonicTime.distant_past(),
+  failures: Int = 0,
+  is_running: Bool = false,
+}
 
 pub type Schedule {
-  pub readonly settle: Duration,
+  pub readonly policy: Policy,
   // The cells that are owed a shape.
   pub readonly jobs: Map<CellId, Job> = Map(),
   waiting: SortedMap<(MonotonicTime, CellId), ()> = SortedMap.new(),
@@ -17,20 +24,20 @@ pub type Schedule {
     @jobs.get(entry.key.1) is some(job) and not job.is_running and job.due() == entry.key.0
   }
 
-pub fn Job.due(self) -> MonotonicTime { @settles_at }
+pub fn Job.due(self) -> MonotonicTime { max(@settles_at, @retries_at) }
 
 spec fn has_same_cells(a: Schedule, b: Schedule) -> Bool {
   every cell: CellId { a.jobs.has(cell) == b.jobs.has(cell) }
 }
 
-pub fn Schedule.new(settle: Duration) -> Schedule {
+pub fn Schedule.new(policy: Policy) -> Schedule {
   claim result.jobs.is_empty()
 
-  Schedule { settle }
+  Schedule { policy }
 }
 
 pub fn Schedule.remove(edit self, cell: CellId) {
-  claim not @jobs.has(cell) and @settle == old @settle
+  claim not @jobs.has(cell) and @policy == old @policy
   claim every other: CellId { other == cell or @jobs.get(other) == (old @jobs).get(other) }
 
   job = @jobs.swap_remove(cell) else return
@@ -38,7 +45,7 @@ pub fn Schedule.remove(edit self, cell: CellId) {
 }
 
 fn Schedule.put(edit self, cell: CellId, job: Job) {
-  claim @jobs.get(cell) == job and @settle == old @settle
+  claim @jobs.get(cell) == job and @policy == old @policy
   claim every other: CellId { other == cell or @jobs.get(other) == (old @jobs).get(other) }
 
   @remove(cell)
@@ -51,9 +58,9 @@ fn Schedule.add(edit self, cell: CellId, now: MonotonicTime) {
     @jobs.has(other) == (other == cell or (old @jobs).has(other))
   }
 
-  claim @jobs.get(cell) is some(job) and job.settles_at == now + @settle
+  claim @jobs.get(cell) is some(job) and job.settles_at == now + @policy.settle
 
-  @put(cell, Job { settles_at: now + @settle })
+  @put(cell, Job { settles_at: now + @policy.settle })
 }
 
 pub fn Schedule.follow(edit self, change: Change, now: MonotonicTime) {
@@ -86,7 +93,7 @@ pub fn Schedule.postpone(edit self, cell: CellId, now: MonotonicTime) {
   claim has_same_cells(self, old self)
 
   job = @jobs.get(cell) else return
-  @put(cell, Job { ..job, settles_at: now + @settle })
+  @put(cell, Job { ..job, settles_at: now + @policy.settle })
 }
 
 // Stops waiting for further edits, once there can't be any.
@@ -118,4 +125,22 @@ pub fn Schedule.start_next(edit self, now: MonotonicTime) -> CellId? {
   if due > now { return none }
   @put(cell, Job { ..@jobs[cell], is_running: true })
   cell
+}
+
+// Has the cell wait for another attempt, or returns false and removes it if it has had them all.
+pub fn Schedule.retry(edit self, cell: CellId, now: MonotonicTime) -> Bool {
+  require @jobs.has(cell)
+  claim result == ((old @jobs)[cell].failures + 1 < old @policy.attempts)
+    and @jobs.has(cell) == result
+  claim every other: CellId { other == cell or @jobs.get(other) == (old @jobs).get(other) }
+
+  job = @jobs[cell]
+  failures = job.failures + 1
+  if failures >= @policy.attempts {
+    @remove(cell)
+    return false
+  }
+
+  @put(cell, Job { ..job, failures, retries_at: now + @policy.retry_delay, is_running: false })
+  true
 }

@@ -2,15 +2,15 @@
 import ./cells { CellId, Change }
 import ./edits { Edit }
 import ./events { Shape }
-import ./schedule { Schedule }
+import ./schedule { Policy, Schedule }
 import ./tables { Brain }
 
 pub type Tracker { pub readonly brain: Brain, pub readonly schedule: Schedule }
   // A retired cell is never owed a shape.
   claim every cell, _ in @schedule.jobs { @brain.cells.is_current(cell) }
 
-pub fn Tracker.new(take brain: Brain, settle: Duration) -> Tracker {
-  Tracker { brain, schedule: Schedule.new(settle) }
+pub fn Tracker.new(take brain: Brain, policy: Policy) -> Tracker {
+  Tracker { brain, schedule: Schedule.new(policy) }
 }
 
 pub fn Tracker.is_owed(self, cell: CellId) -> Bool { @schedule.jobs.has(cell) }
@@ -52,8 +52,8 @@ pub fn Tracker.accept(edit self, cell: CellId, take shape: Text) -> Shape? {
 }
 
 // Takes note that a helper failed, and returns true if its cell will now never have a shape.
-pub fn Tracker.record_failure(edit self, cell: CellId) -> Bool {
-  was_owed = @is_owed(cell)
-  @schedule.remove(cell)
-  was_owed
+pub fn Tracker.record_failure(edit self, cell: CellId, now: MonotonicTime) -> Bool {
+  claim result == ((old self).is_owed(cell) and not @is_owed(cell))
+
+  @is_owed(cell) and not @schedule.retry(cell, now)
 }

@@ -4,7 +4,8 @@ import ./events { Event }
 const now = MonotonicTime.distant_past() + 1h
 
 fn three_cells() -> Tracker {
-  Tracker.new(tables.parse("fragment\nx\ny\nz\n", "a,b\n", "pre,post\nx,z\ny,z\nz,y\nx,y\n"), 5s)
+  brain = tables.parse("fragment\nx\ny\nz\n", "a,b\n", "pre,post\nx,z\ny,z\nz,y\nx,y\n")
+  Tracker.new(brain, Policy { settle: 5s })
 }
 
 fn Tracker.make(edit self, action: Action, a: Size, b: Size) {
