@@ -34,7 +34,7 @@ pub fn run(take state: Tracker, options: helpers.Options) -> Problems {
 
   follower.follow() catch stop {
     follower.pool.stop_all()
-    fail stop
+    fail if tasks.is_canceled() { Stop.canceled } else { stop }
   }
 
   follower.problems

@@ -3,6 +3,7 @@
 // Follows the edits on standard input, and reports on standard output. README.md has the formats.
 import cli
 import io
+import sockets
 import system
 import ./follower
 import ./helpers
@@ -34,8 +35,7 @@ fn report(exit_code: u8, message: Str) -> u8 {
   io.report(exit_code, "follower: {system.unquoted_line(message)}")
 }
 
-fn main() -> u8 {
-  options = cli.read<Options>("follower") catch e { return cli.report(e) }
+fn follow(options: Options) -> u8 {
   brain = tables.load(options.folder.path()) catch e {
     return match e {
       tables.BadTable(bad) => report(2, bad.message)
@@ -60,10 +60,20 @@ fn main() -> u8 {
       :input_failed(reason) => report(2, "can't read the edits: {reason}")
       :output_lost(e) => report(3, "output was lost: {e}")
       :cannot_run(reason) => report(2, "can't run {options.helper.text()}: {reason}")
-      :canceled => report(1, "stopped")
+      :canceled => 1  // main ends by the signal.
     }
   }
 
   if problems.refused_edits == 0 and problems.failed_shapes == 0 { return 0 }
   report(1, "edits refused: {problems.refused_edits}, shapes failed: {problems.failed_shapes}")
+}
+
+fn main() -> u8 {
+  options = cli.read<Options>("follower") catch e { return cli.report(e) }
+
+  // A signal cancels the work, which then needs long enough to stop its helpers.
+  (exit_code, received) =
+    sockets.until_signal([:int, :term, :hup], helpers.grace * 3, () => follow(options))
+  if received is some(signal) { Signals.exit_with_signal(signal) }
+  exit_code
 }

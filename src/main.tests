@@ -196,3 +196,25 @@ test "a helper that's missing stops the run" {
     expect run.exit_code == 2 and run.stderr == "follower: can't run mesh: no such file or folder\n"
   })
 }
+
+test "a signal stops the helpers, and nothing more is published" {
+  with_brain(() => {
+    process = start_command(usual)
+    process.type_text("cut d e\n")
+    pass(6s)
+    process.signal(:term)
+    expect process.wait_for_exit(3s) == 143 and Exec.signals.count(signal => signal == :term) >= 2
+    expect process.stdout().ends_with("\"created\":[4,5]}\n") and process.stderr() == ""
+  })
+}
+
+test "a reader that goes away stops the run and its helpers" {
+  with_brain(() => {
+    process = start_command(usual)
+    process.type_text("cut d e\n")
+    pass(6s)
+    process.close_output()
+    process.type_text("join a f\n")
+    expect process.wait_for_exit(3s) == 3 and Exec.signals.has(:term)
+  })
+}
