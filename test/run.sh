@@ -1,9 +1,76 @@
 #!/bin/sh
-# Runs the built program, $PROGRAM, in an empty folder.
+# Runs the built program, $PROGRAM, with real helpers and pipes, in an empty folder.
 set -eu
 
-printf 'fragment\na\nb\n' > fragments.csv
-printf 'a,b\na,b\n' > links.csv
+fail() { echo "$1"; exit 1; }
+
+# Runs a command until it succeeds, for up to 20 s.
+eventually() {
+  for _ in $(seq 400); do
+    if "$@"; then return; fi
+    sleep 0.05
+  done
+  fail "never became true: $*"
+}
+
+is_gone() { ! kill -0 "$(cat "$1")" 2> /dev/null; }
+published() { sed -n 's/^{"event":"shape","cell":\([0-9]*\),.*/\1/p' out | sort -n | xargs; }
+
+printf 'fragment\na\nb\nc\n' > fragments.csv
+printf 'a,b\n' > links.csv
 printf 'pre,post\na,b\n' > contacts.csv
-"$PROGRAM" . --helper cat < /dev/null > out
-echo '{"event":"start","cell":1,"fragments":["a","b"]}' | diff - out
+
+cat > slow_for_4 <<'END'
+#!/bin/sh
+if [ "$1" = 4 ]; then
+  sleep 60 &
+  echo $! > pid.new && mv pid.new pid
+  wait
+fi
+cat
+END
+printf '#!/bin/sh\nsleep 0.2\nseq 100000\n' > large
+chmod +x slow_for_4 large
+mkfifo edits
+
+echo "retiring a cell stops its helper, and what that started"
+"$PROGRAM" . --helper ./slow_for_4 --settle 0s < edits > out &
+exec 3> edits
+echo 'join a b' >&3
+eventually test -f pid
+echo 'join b c' >&3
+eventually is_gone pid
+eventually grep -q '"shape":"a\\nb\\nc\\n"' out
+exec 3>&-
+wait $!
+[ "$(published)" = 5 ] || fail "published: $(published)"
+
+echo "so does SIGTERM"
+rm pid
+"$PROGRAM" . --helper ./slow_for_4 --settle 0s < edits > out &
+exec 3> edits
+echo 'join a b' >&3
+eventually test -f pid
+kill -TERM $!
+code=0
+wait $! || code=$?
+exec 3>&-
+[ $code = 143 ] || fail "exit code: $code"
+is_gone pid || fail "the helper's child is still running"
+
+echo "a backlog is applied before any shape is requested"
+awk 'BEGIN { for (i = 0; i < 100000; i++) print "join a b\ncut a b" }' > backlog
+printf '#!/bin/sh\necho "$1" | tee -a requested\n' > noting
+chmod +x noting
+"$PROGRAM" . --helper ./noting --settle 0s < backlog > out
+[ "$(sort requested | xargs)" = "300002 300003" ] || fail "requested: $(xargs < requested)"
+
+echo "a slow reader doesn't make helpers run out of time"
+printf 'join a b\ncut a b\n' | "$PROGRAM" . --helper ./large --timeout 3s --attempts 1 | (sleep 4; cat) > out
+[ "$(published)" = "5 6" ] || fail "published: $(published)"
+
+echo "a helper that's missing stops the run"
+code=0
+echo 'join a b' | "$PROGRAM" . --helper ./missing > out 2> err || code=$?
+[ $code = 2 ] || fail "exit code: $code"
+grep -q "can't run ./missing" err
