@@ -3,6 +3,8 @@ import ./cells { Change }
 import ./groups { Fragment }
 import ./tables { Brain, NameProblem }
 
+const byte_order_mark = "\u{feff}"
+
 pub type Action = join | cut
 pub data Edit { action: Action, a: Fragment, b: Fragment }
 
@@ -17,8 +19,9 @@ pub fn Refusal.message(self) -> Text {
   }
 }
 
-// Returns none for a blank line or a comment. `line` includes its line ending.
-pub fn parse(line: [u8], brain: Brain) -> Edit? {
+// Returns none for a blank line or a comment. `raw_line` includes its line ending.
+pub fn parse(raw_line: [u8], brain: Brain) -> Edit? {
+  line = raw_line.strip_prefix(byte_order_mark) else raw_line
   if line.trim().is_empty() or line.trim().starts_with("#") { return none }
 
   // What's left of "join 12 34" may be "join 12 3", which is a different edit.

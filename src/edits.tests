@@ -3,6 +3,7 @@ fn two_fragments() -> Brain { tables.parse("fragment\nx\ny\n", "a,b\n", "pre,pos
 test "spacing, blank lines and comments don't matter" {
   brain = two_fragments()
   expect parse(" cut\ty  x \r\n", brain) == Edit { action: :cut, a: 1, b: 0 }
+  expect parse("\u{feff}join x y\n", brain) == Edit { action: :join, a: 0, b: 1 }
   expect parse(each("\n", " \r\n", "# join x y\n", "# the end"), brain) is none
 }
 

@@ -4,7 +4,7 @@ import cli
 import exec
 import ./cells { CellId }
 
-pub data Options { program: cli.Setting, max_running: Size, time_limit: Duration }
+pub data Options { program: cli.Setting, max_running: Int, time_limit: Duration }
 
 // How long a helper has to clean up, between SIGTERM and SIGKILL.
 pub const grace = 2s
@@ -97,7 +97,7 @@ fn answer_of(ending: exec.RunResult, take output: List<u8>) -> Answer {
     :needs_terminal => :failed("the helper tried to use the terminal")
     :too_large | :canceled => :failed("the helper was stopped")
     :not_runnable => :cannot_run("it isn't a program")
-    :failed(reason) if reason is :missing | :denied => :cannot_run("{reason}")
+    :failed(reason) if reason is :missing | :denied | :not_folder => :cannot_run("{reason}")
     :failed(reason) => :failed("the helper didn't start: {reason}")
   }
 }

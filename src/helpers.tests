@@ -11,5 +11,6 @@ test "only the whole output of a helper that succeeded is a shape" {
 
 test "a system that's out of processes doesn't stop the run, but a missing program does" {
   expect answer_of(exec.RunResult { status: :failed(:busy) }, []) is :failed(_)
-  expect answer_of(exec.RunResult { status: :failed(:missing) }, []) is :cannot_run(_)
+  expect answer_of(exec.RunResult { status: :failed(each(:missing, :denied, :not_folder)) }, [])
+    is :cannot_run(_)
 }

@@ -27,7 +27,7 @@ Options is cli.Cli {
   helper as "--helper PROGRAM"
 }
 
-type AtLeastOne = Size where it >= 1
+type AtLeastOne = Int where it >= 1
 type Delay = Duration where it >= 0s
 type Timeout = Duration where it > 0s
 

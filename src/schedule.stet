@@ -2,7 +2,7 @@
 import sorted { SortedMap }
 import ./cells { CellId, Change }
 
-pub data Policy { settle: Duration, attempts: Size = 1, retry_delay: Duration = 0s }
+pub data Policy { settle: Duration, attempts: Int = 1, retry_delay: Duration = 0s }
 
 pub data Job {
   settles_at: MonotonicTime,
