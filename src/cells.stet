@@ -96,6 +96,7 @@ pub fn Cells.cut(edit self, a: Fragment, b: Fragment) -> Change {
   require a < @fragment_count(), @links.has(a, b), a != b
   claim is_exact_change(old self, self, result)
   claim not @links.has(a, b)
+  claim result.retired.is_empty() == @links.are_connected(a, b)
   claim result.retired.is_empty() == (@links.group_of(a) == @links.group_of(b))
   claim every cell in result.retired { cell == (old self).cell_of(a) }
 

@@ -64,6 +64,7 @@ pub fn Links.join(edit self, a: Fragment, b: Fragment) -> Bool {
 pub fn Links.cut(edit self, a: Fragment, b: Fragment) -> Bool {
   require a < @neighbors.size, @has(a, b), a != b
   claim result == (@group_of(a) != @group_of(b))
+  claim result or @are_connected(a, b)
   claim @neighbors.size == old @neighbors.size
   claim every x, linked in old @neighbors {
     every y: Fragment {
@@ -99,6 +100,14 @@ spec fn Links.is_closed(self, fragments: Set<Fragment>) -> Bool {
   }
 }
 
+// A path connects the two. If none did, all that one of them reaches would be a closed region
+// without the other.
+pub spec fn Links.are_connected(self, a: Fragment, b: Fragment) -> Bool {
+  every region: Set<Fragment> {
+    if @is_closed(region) { region.has(a) == region.has(b) }
+  }
+}
+
 // A breadth-first search. It has followed the links of the fragments in `order[..done]`.
 type Search {
   start: Fragment,
@@ -108,7 +117,7 @@ type Search {
   links_followed: Int = 0,
 }
 
-spec fn Search.is_within_group(self, links: Links) -> Bool {
+spec fn Search.sees_only_connected(self, links: Links) -> Bool {
   @seen.has(@start)
     and @done <= @order.size
     and (every fragment in @order { @seen.has(fragment) })
@@ -116,6 +125,7 @@ spec fn Search.is_within_group(self, links: Links) -> Bool {
       @order.has(fragment)
         and fragment < links.neighbors.size
         and links.groups.group_of[fragment] == links.groups.group_of[@start]
+        and links.are_connected(@start, fragment)
     }
 }
 
@@ -135,17 +145,21 @@ fn Search.work_after_next_step(self, links: Links) -> Int {
 
 // Follows the next fragment's links, and returns false if one leads to what `other` has seen.
 fn Search.step(edit self, links: Links, other: Search) -> Bool {
-  proved require @is_within_group(links), @has_missed_nothing(links), @done < @order.size
-  proved require other.seen.has(other.start), not @seen.has(other.start)
+  proved require @sees_only_connected(links), @has_missed_nothing(links), @done < @order.size
+  proved require other.sees_only_connected(links), not @seen.has(other.start)
   claim @start == old @start and not @seen.has(other.start)
-  claim @is_within_group(links) and @has_missed_nothing(links)
+  claim @sees_only_connected(links) and @has_missed_nothing(links)
+  claim result or links.are_connected(@start, other.start)
 
   linked = links.neighbors[@order[@done]]
   for fragment in linked {
     invariant @start == old @start and @done == old @done and (old @order).is_prefix_of(@order)
-    invariant @is_within_group(links) and @has_missed_nothing(links) and not @seen.has(other.start)
+    invariant @sees_only_connected(links)
+      and @has_missed_nothing(links)
+      and not @seen.has(other.start)
     invariant every followed in linked { _rest.has(followed) or @seen.has(followed) }
 
+    prove links.are_connected(@start, fragment)
     if other.seen.has(fragment) { return false }
     if @seen.add(fragment) { @order.push(fragment) }
   }
@@ -159,6 +173,7 @@ fn Search.step(edit self, links: Links, other: Search) -> Bool {
 // searches from both with equal effort, so cutting a twig off a huge cell only costs the twig.
 fn Links.severed_side(self, a: Fragment, b: Fragment) -> Set<Fragment>? {
   proved require a < @neighbors.size, b < @neighbors.size, a != b, @group_of(a) == @group_of(b)
+  claim if result is none { @are_connected(a, b) }
   claim if result is some(side) {
     @is_closed(side)
       and side.has(a) != side.has(b)
@@ -169,8 +184,8 @@ fn Links.severed_side(self, a: Fragment, b: Fragment) -> Set<Fragment>? {
   loop {
     invariant from_a.start == a and from_b.start == b
     invariant not from_a.seen.has(b) and not from_b.seen.has(a)
-    invariant from_a.is_within_group(self) and from_a.has_missed_nothing(self)
-    invariant from_b.is_within_group(self) and from_b.has_missed_nothing(self)
+    invariant from_a.sees_only_connected(self) and from_a.has_missed_nothing(self)
+    invariant from_b.sees_only_connected(self) and from_b.has_missed_nothing(self)
 
     if from_a.is_finished() { return from_a.seen }
     if from_b.is_finished() { return from_b.seen }
