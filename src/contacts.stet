@@ -86,6 +86,7 @@ pub proof fn edits_keep_the_total(contacts: Contacts, brain: Cells) {
   claim total_of_all_cells(contacts.outputs, brain) == contacts.total
   claim total_of_all_cells(contacts.inputs, brain) == contacts.total
 
+  // A contact has one near end in each direction, and that fragment is in one cell.
   each_contact_has_one_cell(contacts.outputs, brain)
   each_contact_has_one_cell(contacts.inputs, brain)
 }

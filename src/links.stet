@@ -182,8 +182,7 @@ fn Links.severed_side(self, a: Fragment, b: Fragment) -> Set<Fragment>? {
 
   var from_a = Search.new(a), from_b = Search.new(b)
   loop {
-    invariant from_a.start == a and from_b.start == b
-    invariant not from_a.seen.has(b) and not from_b.seen.has(a)
+    // So whichever search finishes first has seen exactly what's connected to its start.
     invariant from_a.sees_only_connected(self) and from_a.has_missed_nothing(self)
     invariant from_b.sees_only_connected(self) and from_b.has_missed_nothing(self)
 

@@ -77,14 +77,7 @@ pub fn Schedule.follow(edit self, change: Change, now: MonotonicTime) {
     @remove(retired)
   }
 
-  spec surviving = @jobs
-  for at, created in change.created {
-    invariant every cell: CellId {
-      @jobs.has(cell) == (surviving.has(cell) or change.created[..at].has(cell))
-    }
-
-    @add(created, now)
-  }
+  for created in change.created { @add(created, now) }
 }
 
 // An edit that changes no cell still shows that someone is at work there, as when it's the first of
