@@ -1,0 +1,4 @@
+pre,post
+a,d
+b,d
+d,c

@@ -1,0 +1,3 @@
+cut a b
+cut c a
+join a d

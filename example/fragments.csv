@@ -1,0 +1,5 @@
+fragment
+a
+b
+c
+d

@@ -1,0 +1,4 @@
+a,b
+a,b
+b,c
+c,a
