@@ -1,6 +1,7 @@
 // Gives each connected group of fragments an identifier, and records where it came from.
 import ./groups { Fragment }
 import ./links { Links }
+import ./paths { are_connected }
 
 // Identifiers count up from 1, so the same tables and edits always give the same ones.
 pub type CellId = Size
@@ -26,8 +27,20 @@ pub type Cells {
       and @links.groups.group_of[@births[@id_of_group[group] - 1].anchor] == group
   }
 
+// Two fragments are in the same cell exactly when a path of links connects them. That's so of any
+// Cells, and so of the starting cells and after every edit.
+pub proof fn a_cell_is_a_connected_group(cells: Cells, a: Fragment, b: Fragment) {
+  require a < cells.fragment_count(), b < cells.fragment_count()
+  claim (cells.cell_of(a) == cells.cell_of(b)) == are_connected(cells.links.neighbors, a, b)
+
+  paths.connected_in_one_group(cells.links.neighbors, cells.links.groups.group_of, a, b)
+}
+
 // Numbers the starting cells in the order of their first fragments.
 pub fn Cells.new(take links: Links) -> Cells {
+  claim identical(result.links, old links)
+  claim every cell in 1..=result.last_id() { result.is_current(cell) }
+
   var id_of_group = List.filled(links.groups.members.size, CellId(0)), births = List<Birth>()
   for fragment, group in links.groups.group_of {
     if id_of_group[group] != 0 { continue }
@@ -96,7 +109,7 @@ pub fn Cells.cut(edit self, a: Fragment, b: Fragment) -> Change {
   require a < @fragment_count(), @links.has(a, b), a != b
   claim is_exact_change(old self, self, result)
   claim not @links.has(a, b)
-  claim result.retired.is_empty() == @links.are_connected(a, b)
+  claim result.retired.is_empty() == are_connected(@links.neighbors, a, b)
   claim result.retired.is_empty() == (@links.group_of(a) == @links.group_of(b))
   claim every cell in result.retired { cell == (old self).cell_of(a) }
 
