@@ -1,7 +1,7 @@
 // Gives each connected group of fragments an identifier, and records where it came from.
 import ./groups { Fragment }
 import ./links { Links }
-import ./paths { are_connected }
+import ./paths { adds_link, are_connected }
 
 // Identifiers count up from 1, so the same tables and edits always give the same ones.
 pub type CellId = Size
@@ -89,8 +89,10 @@ pub fn Cells.ancestors(self, cell: CellId) -> List<CellId> {
 // Links two fragments. If they were in different cells, one new cell replaces both.
 pub fn Cells.join(edit self, a: Fragment, b: Fragment) -> Change {
   require a < @fragment_count(), b < @fragment_count()
-  claim is_exact_change(old self, self, result)
+  claim is_exact_change(old self, self, result) and renames_only_changed_cells(old self, self)
+  claim adds_link(old @links.neighbors, @links.neighbors, a, b)
   claim @links.has(a, b) and @cell_of(a) == @cell_of(b)
+  claim result.created.size == Int(not result.retired.is_empty())
   claim result.retired.is_empty() == ((old self).cell_of(a) == (old self).cell_of(b))
   claim every cell in result.retired {
     cell == (old self).cell_of(a) or cell == (old self).cell_of(b)
@@ -107,8 +109,14 @@ pub fn Cells.join(edit self, a: Fragment, b: Fragment) -> Change {
 // the first.
 pub fn Cells.cut(edit self, a: Fragment, b: Fragment) -> Change {
   require a < @fragment_count(), @links.has(a, b), a != b
-  claim is_exact_change(old self, self, result)
-  claim not @links.has(a, b)
+  claim is_exact_change(old self, self, result) and renames_only_changed_cells(old self, self)
+  claim adds_link(@links.neighbors, old @links.neighbors, a, b) and not @links.has(a, b)
+  claim if result.retired.is_empty() {
+    result.created.is_empty()
+  } else {
+    result.created == [@cell_of(a), @cell_of(b)] and @cell_of(a) < @cell_of(b)
+  }
+
   claim result.retired.is_empty() == are_connected(@links.neighbors, a, b)
   claim result.retired.is_empty() == (@links.group_of(a) == @links.group_of(b))
   claim every cell in result.retired { cell == (old self).cell_of(a) }
@@ -128,7 +136,9 @@ pub fn Cells.cut(edit self, a: Fragment, b: Fragment) -> Change {
 pub spec fn is_exact_change(earlier: Cells, later: Cells, change: Change) -> Bool {
   later.fragment_count() == earlier.fragment_count()
     and later.last_id() == earlier.last_id() + change.created.size
-    and (every cell in change.retired { 1 <= cell <= earlier.last_id() })
+    and (every cell in change.retired {
+      1 <= cell <= earlier.last_id() and earlier.is_current(cell)
+    })
     and (every cell in change.created { cell > earlier.last_id() and later.is_current(cell) })
     and every fragment in 0..earlier.fragment_count() {
       if change.retired.has(earlier.cell_of(fragment)) {
@@ -136,5 +146,17 @@ pub spec fn is_exact_change(earlier: Cells, later: Cells, change: Change) -> Boo
       } else {
         later.cell_of(fragment) == earlier.cell_of(fragment)
       }
+    }
+}
+
+// A fragment's cell keeps its identifier exactly when it has the same fragments as before.
+pub spec fn renames_only_changed_cells(earlier: Cells, later: Cells) -> Bool {
+  later.fragment_count() == earlier.fragment_count()
+    and every fragment in 0..earlier.fragment_count() {
+      (later.cell_of(fragment) == earlier.cell_of(fragment))
+        == every other in 0..earlier.fragment_count() {
+          (later.cell_of(other) == later.cell_of(fragment))
+            == (earlier.cell_of(other) == earlier.cell_of(fragment))
+        }
     }
 }

@@ -1,6 +1,7 @@
 // Reads a proofreader's edit from a line such as "join a b", and applies it.
-import ./cells { Change }
+import ./cells { Cells, Change }
 import ./groups { Fragment }
+import ./paths { adds_link, are_connected }
 import ./tables { Brain, NameProblem }
 
 const byte_order_mark = "\u{feff}"
@@ -38,10 +39,36 @@ pub fn parse(raw_line: [u8], brain: Brain) -> Edit? {
   Edit { action, a, b }
 }
 
+// Only a cut where there's no link is refused.
+pub spec fn Edit.is_possible(self, earlier: Cells) -> Bool {
+  @action is :join or paths.is_linked(earlier.links.neighbors, @a, @b)
+}
+
+// The edit's link was added or removed, and no other. A join changed cells exactly if no path
+// connected its ends before, and a cut exactly if none does now.
+pub spec fn Edit.was_applied(self, earlier: Cells, later: Cells, change: Change) -> Bool {
+  (without_link, with_link) = match @action {
+    :join => (earlier.links.neighbors, later.links.neighbors)
+    :cut => (later.links.neighbors, earlier.links.neighbors)
+  }
+
+  adds_link(without_link, with_link, @a, @b)
+    and (@action is :join or not paths.is_linked(without_link, @a, @b))
+    and change.retired.is_empty() == are_connected(without_link, @a, @b)
+    and change.created.is_empty() == change.retired.is_empty()
+    and cells.is_exact_change(earlier, later, change)
+    and cells.renames_only_changed_cells(earlier, later)
+}
+
 pub fn Edit.apply(self, edit brain: Brain) -> Change {
-  claim identical(brain.contacts, old brain.contacts)
+  claim identical(brain.contacts, old brain.contacts) and identical(brain.names, old brain.names)
+  claim succeeds == @is_possible(old brain.cells)
   claim if fails { identical(brain, old brain) }
-  claim if succeeds { cells.is_exact_change(old brain.cells, brain.cells, result) }
+  claim if succeeds { @was_applied(old brain.cells, brain.cells, result) }
+
+  proof if @a < brain.cells.fragment_count() and @b < brain.cells.fragment_count() {
+    cells.a_cell_is_a_connected_group(brain.cells, @a, @b)
+  }
 
   match @action {
     :join => brain.cells.join(@a, @b)

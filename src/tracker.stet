@@ -8,14 +8,26 @@ import ./tables { Brain }
 pub type Tracker { pub readonly brain: Brain, pub readonly schedule: Schedule }
   // A retired cell is never owed a shape.
   claim every cell, _ in @schedule.jobs { @brain.cells.is_current(cell) }
+  // Nothing changes the contacts or the names, and only an edit changes the cells or the links.
+  claim every method {
+    identical(@brain.contacts, old @brain.contacts) and identical(@brain.names, old @brain.names)
+  }
+  claim every method except [apply] { identical(@brain, old @brain) }
 
 pub fn Tracker.new(take brain: Brain, policy: Policy) -> Tracker {
+  claim identical(result.brain, old brain) and result.schedule.policy == policy
+  claim result.schedule.jobs.is_empty()
+
   Tracker { brain, schedule: Schedule.new(policy) }
 }
 
 pub fn Tracker.is_owed(self, cell: CellId) -> Bool { @schedule.jobs.has(cell) }
 
 pub fn Tracker.apply(edit self, next: Edit, now: MonotonicTime) -> Change {
+  claim succeeds == next.is_possible(old @brain.cells)
+  claim if fails { identical(self, old self) }
+  claim if succeeds { next.was_applied(old @brain.cells, @brain.cells, result) }
+
   // The new cells are owed shapes, and no surviving cell stops being owed one.
   claim if succeeds {
     every cell: CellId {

@@ -39,3 +39,10 @@ test "an edit that changes no cell still delays its request" {
   _ = tracker.apply(Edit { action: :join, a: 0, b: 1 }, now + 4s)
   expect tracker.start_next(now + 8s) is none and tracker.start_next(now + 9s) == 4
 }
+
+test "a refused edit doesn't delay a request" {
+  var tracker = three_cells()
+  tracker.make(:join, 0, 1)
+  expect tracker.apply(Edit { action: :cut, a: 0, b: 2 }, now + 4s) fails :no_such_link
+  expect tracker.start_next(now + 5s) == 4
+}
