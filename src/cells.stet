@@ -160,3 +160,10 @@ pub spec fn renames_only_changed_cells(earlier: Cells, later: Cells) -> Bool {
         }
     }
 }
+
+pub proof fn unretired_cells_stay_current(earlier: Cells, later: Cells, change: Change) {
+  require is_exact_change(earlier, later, change)
+  claim every cell: CellId {
+    if earlier.is_current(cell) and not change.retired.has(cell) { later.is_current(cell) }
+  }
+}

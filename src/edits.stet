@@ -52,10 +52,18 @@ pub spec fn Edit.was_applied(self, earlier: Cells, later: Cells, change: Change)
     :cut => (later.links.neighbors, earlier.links.neighbors)
   }
 
-  adds_link(without_link, with_link, @a, @b)
+  @a < later.fragment_count()
+    and @b < later.fragment_count()
+    and adds_link(without_link, with_link, @a, @b)
     and (@action is :join or not paths.is_linked(without_link, @a, @b))
     and change.retired.is_empty() == are_connected(without_link, @a, @b)
     and change.created.is_empty() == change.retired.is_empty()
+    and (every cell in change.created { cell == later.cell_of(@a) or cell == later.cell_of(@b) })
+    and (if change.created.is_empty() {
+      later.cell_of(@a) == later.cell_of(@b)
+    } else {
+      change.created.has(later.cell_of(@a)) and change.created.has(later.cell_of(@b))
+    })
     and cells.is_exact_change(earlier, later, change)
     and cells.renames_only_changed_cells(earlier, later)
 }

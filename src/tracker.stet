@@ -2,7 +2,7 @@
 import ./cells { CellId, Change }
 import ./edits { Edit }
 import ./events { Shape }
-import ./schedule { Policy, Schedule }
+import ./schedule { Job, Policy, Schedule, has_same_other_jobs }
 import ./tables { Brain }
 
 pub type Tracker { pub readonly brain: Brain, pub readonly schedule: Schedule }
@@ -12,6 +12,7 @@ pub type Tracker { pub readonly brain: Brain, pub readonly schedule: Schedule }
   claim every method {
     identical(@brain.contacts, old @brain.contacts) and identical(@brain.names, old @brain.names)
   }
+  claim every method { @schedule.policy == old @schedule.policy }
   claim every method except [apply] { identical(@brain, old @brain) }
 
 pub fn Tracker.new(take brain: Brain, policy: Policy) -> Tracker {
@@ -22,6 +23,12 @@ pub fn Tracker.new(take brain: Brain, policy: Policy) -> Tracker {
 }
 
 pub fn Tracker.is_owed(self, cell: CellId) -> Bool { @schedule.jobs.has(cell) }
+
+spec fn Tracker.has_end_in(self, made: Edit, cell: CellId) -> Bool {
+  any end in [made.a, made.b] {
+    end < @brain.cells.fragment_count() and @brain.cells.cell_of(end) == cell
+  }
+}
 
 pub fn Tracker.apply(edit self, next: Edit, now: MonotonicTime) -> Change {
   claim succeeds == next.is_possible(old @brain.cells)
@@ -36,17 +43,53 @@ pub fn Tracker.apply(edit self, next: Edit, now: MonotonicTime) -> Change {
     }
   }
 
+  // The cells at the edit's two ends start their wait to settle again, and no other cell does.
+  claim if succeeds {
+    every cell, job in @schedule.jobs {
+      settled = now + @schedule.policy.settle
+      if result.created.has(cell) {
+        job == Job { settles_at: settled }
+      } else if @has_end_in(next, cell) {
+        job == Job { ..(old @schedule.jobs)[cell], settles_at: settled }
+      } else {
+        job == (old @schedule.jobs)[cell]
+      }
+    }
+  }
+
+  // So no shape is requested for a cell that's still being edited.
+  claim if succeeds {
+    every cell: CellId {
+      every time: MonotonicTime {
+        if @has_end_in(next, cell) and @schedule.is_ready(cell, time) {
+          time >= now + @schedule.policy.settle
+        }
+      }
+    }
+  }
+
   change = next.apply(edit @brain)
+
+  // Without this step, the proof of the type's first claim is a long search.
+  proof cells.unretired_cells_stay_current(old @brain.cells, @brain.cells, change)
   @schedule.follow(change, now)
   if change.created.is_empty() { @schedule.postpone(@brain.cells.cell_of(next.a), now) }
   change
 }
 
-pub fn Tracker.end_edits(edit self, now: MonotonicTime) { @schedule.settle_all(now) }
+pub fn Tracker.end_edits(edit self, now: MonotonicTime) {
+  claim every cell: CellId { @is_owed(cell) == (old self).is_owed(cell) }
+  claim every cell, job in old @schedule.jobs {
+    @schedule.jobs.get(cell) == Job { ..job, settles_at: min(job.settles_at, now) }
+  }
+
+  @schedule.settle_all(now)
+}
 
 // Returns a cell whose shape should be requested now.
 pub fn Tracker.start_next(edit self, now: MonotonicTime) -> CellId? {
   claim if result is some(cell) { @brain.cells.is_current(cell) }
+  claim schedule.starts_next(old @schedule, @schedule, now, result)
 
   @schedule.start_next(now)
 }
@@ -54,6 +97,7 @@ pub fn Tracker.start_next(edit self, now: MonotonicTime) -> CellId? {
 // Takes a helper's answer, and returns what to publish, or none if it came too late.
 pub fn Tracker.accept(edit self, cell: CellId, take shape: Text) -> Shape? {
   claim (result is not none) == (old self).is_owed(cell) and not @is_owed(cell)
+  claim has_same_other_jobs(@schedule, old @schedule, cell)
   claim if result is some(published) {
     published.cell == cell and @brain.cells.is_current(published.cell)
   }
@@ -66,6 +110,13 @@ pub fn Tracker.accept(edit self, cell: CellId, take shape: Text) -> Shape? {
 // Takes note that a helper failed, and returns true if its cell will now never have a shape.
 pub fn Tracker.record_failure(edit self, cell: CellId, now: MonotonicTime) -> Bool {
   claim result == ((old self).is_owed(cell) and not @is_owed(cell))
+  claim has_same_other_jobs(@schedule, old @schedule, cell)
+  claim match (old @schedule.jobs).get(cell) {
+    some(job) if job.failures + 1 < @schedule.policy.attempts => @schedule.jobs.get(cell)
+        is some(waiting)
+      and schedule.waits_for_retry(job, waiting, now + @schedule.policy.retry_delay)
+    else => not @is_owed(cell)
+  }
 
   @is_owed(cell) and not @schedule.retry(cell, now)
 }
