@@ -21,11 +21,22 @@ pub type Cells {
 }
   claim @id_of_group.size == @links.groups.members.size
   claim every birth in @births { birth.anchor < @links.neighbors.size }
+  // A cell's parents are older than it is, so none is its own ancestor. They're listed in order.
+  claim every at, birth in @births {
+    is_rising(birth.parents) and every parent in birth.parents { 1 <= parent <= at }
+  }
   // No two groups have the same identifier, since it leads back to its own group.
   claim every group in @links.groups.group_of {
     1 <= @id_of_group[group] <= @births.size
       and @links.groups.group_of[@births[@id_of_group[group] - 1].anchor] == group
   }
+
+// In order, with none twice.
+pub spec fn is_rising(numbers: [Size]) -> Bool {
+  every later in 0..numbers.size {
+    every earlier in 0..later { numbers[earlier] < numbers[later] }
+  }
+}
 
 // Two fragments are in the same cell exactly when a path of links connects them. That's so of any
 // Cells, and so of the starting cells and after every edit.
@@ -39,7 +50,9 @@ pub proof fn a_cell_is_a_connected_group(cells: Cells, a: Fragment, b: Fragment)
 // Numbers the starting cells in the order of their first fragments.
 pub fn Cells.new(take links: Links) -> Cells {
   claim identical(result.links, old links)
-  claim every cell in 1..=result.last_id() { result.is_current(cell) }
+  claim every cell in 1..=result.last_id() {
+    result.is_current(cell) and result.parents(cell).is_empty()
+  }
 
   var id_of_group = List.filled(links.groups.members.size, CellId(0)), births = List<Birth>()
   for fragment, group in links.groups.group_of {
@@ -74,22 +87,95 @@ pub fn Cells.fragments(self, cell: CellId) -> read Set<Fragment> {
 
 pub fn Cells.parents(self, cell: CellId) -> [CellId] { @births[cell - 1].parents }
 
+// `ancestor` is a parent of the cell, or an ancestor of one of its parents.
+pub spec fn Cells.descends_from(self, cell: Int, ancestor: Int) -> Bool {
+  decreases cell
+  claim if result { 1 <= ancestor < cell }
+
+  1 <= cell <= @births.size and any parent in @births[cell - 1].parents {
+    parent == ancestor or @descends_from(parent, ancestor)
+  }
+}
+
 // Returns the cell's parents, their parents and so on, oldest first.
 pub fn Cells.ancestors(self, cell: CellId) -> List<CellId> {
+  require 1 <= cell <= @last_id()
+  claim every other: CellId { result.has(other) == @descends_from(cell, other) }
+  claim is_rising(result)
+
   var found = Set<CellId>(), pending: List<CellId> = [cell]
   while pending.pop() is some(child) {
-    for parent in @parents(child) {
+    invariant every other in found { @descends_from(cell, other) }
+    invariant every other in pending { other == cell or found.has(other) }
+    invariant every other in 1..=@last_id() {
+      if (other == cell or found.has(other)) and not pending.has(other) {
+        @has_parents_in(other, found)
+      }
+    }
+
+    for at, parent in @parents(child) {
+      invariant every other in found { @descends_from(cell, other) }
+      invariant every other in pending { other == cell or found.has(other) }
+      invariant child == cell or found.has(child)
+      invariant every done in @parents(child)[..at] { found.has(done) }
+      invariant every other in 1..=@last_id() {
+        if (other == cell or found.has(other)) and not pending.has(other) and other != child {
+          @has_parents_in(other, found)
+        }
+      }
+
+      proof a_parent_of_an_ancestor_is_one(self, cell, child, parent)
       if found.add(parent) { pending.push(parent) }
     }
   }
 
+  proof no_ancestor_is_missed(self, cell, found)
   found.keys().sorted()
+}
+
+spec fn Cells.has_parents_in(self, cell: Int, found: Set<CellId>) -> Bool {
+  1 <= cell <= @births.size and every parent in @births[cell - 1].parents { found.has(parent) }
+}
+
+proof fn a_parent_of_an_ancestor_is_one(cells: Cells, cell: CellId, child: CellId, parent: CellId) {
+  require 1 <= child <= cells.last_id(), cells.births[child - 1].parents.has(parent)
+  claim if child == cell or cells.descends_from(cell, child) { cells.descends_from(cell, parent) }
+  decreases cell
+
+  if 1 <= cell <= cells.last_id() {
+    prove every between in cells.births[cell - 1].parents {
+      if child == between or cells.descends_from(between, child) {
+        cells.descends_from(between, parent)
+      }
+    } by {
+      a_parent_of_an_ancestor_is_one(cells, between, child, parent)
+    }
+  }
+}
+
+proof fn no_ancestor_is_missed(cells: Cells, cell: CellId, found: Set<CellId>) {
+  require cells.has_parents_in(cell, found),
+    every other in found { cells.has_parents_in(other, found) }
+  claim every other: CellId {
+    if cells.descends_from(cell, other) { found.has(other) }
+  }
+
+  decreases cell
+
+  prove every parent in cells.births[cell - 1].parents {
+    every other: CellId {
+      if cells.descends_from(parent, other) { found.has(other) }
+    }
+  } by {
+    no_ancestor_is_missed(cells, parent, found)
+  }
 }
 
 // Links two fragments. If they were in different cells, one new cell replaces both.
 pub fn Cells.join(edit self, a: Fragment, b: Fragment) -> Change {
   require a < @fragment_count(), b < @fragment_count()
   claim is_exact_change(old self, self, result) and renames_only_changed_cells(old self, self)
+  claim records_parents(old self, self, result)
   claim adds_link(old @links.neighbors, @links.neighbors, a, b)
   claim @links.has(a, b) and @cell_of(a) == @cell_of(b)
   claim result.created.size == Int(not result.retired.is_empty())
@@ -110,6 +196,7 @@ pub fn Cells.join(edit self, a: Fragment, b: Fragment) -> Change {
 pub fn Cells.cut(edit self, a: Fragment, b: Fragment) -> Change {
   require a < @fragment_count(), @links.has(a, b), a != b
   claim is_exact_change(old self, self, result) and renames_only_changed_cells(old self, self)
+  claim records_parents(old self, self, result)
   claim adds_link(@links.neighbors, old @links.neighbors, a, b) and not @links.has(a, b)
   claim if result.retired.is_empty() {
     result.created.is_empty()
@@ -166,4 +253,21 @@ pub proof fn unretired_cells_stay_current(earlier: Cells, later: Cells, change: 
   claim every cell: CellId {
     if earlier.is_current(cell) and not change.retired.has(cell) { later.is_current(cell) }
   }
+}
+
+// A new cell's parents are exactly the cells that its fragments were in, and no older cell's
+// change.
+pub spec fn records_parents(earlier: Cells, later: Cells, change: Change) -> Bool {
+  later.fragment_count() == earlier.fragment_count()
+    and earlier.last_id() <= later.last_id()
+    and (every cell in 1..=earlier.last_id() { later.parents(cell) == earlier.parents(cell) })
+    and every cell in change.created {
+      1 <= cell <= later.last_id()
+        and later.parents(cell) == change.retired
+        and every parent: CellId {
+          later.parents(cell).has(parent) == any fragment in 0..later.fragment_count() {
+            later.cell_of(fragment) == cell and earlier.cell_of(fragment) == parent
+          }
+        }
+    }
 }

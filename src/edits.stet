@@ -66,6 +66,7 @@ pub spec fn Edit.was_applied(self, earlier: Cells, later: Cells, change: Change)
     })
     and cells.is_exact_change(earlier, later, change)
     and cells.renames_only_changed_cells(earlier, later)
+    and cells.records_parents(earlier, later, change)
 }
 
 pub fn Edit.apply(self, edit brain: Brain) -> Change {

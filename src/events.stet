@@ -37,6 +37,10 @@ pub data Connection { cell: CellId, contacts: Int }
 pub fn Shape.new(brain: Brain, cell: CellId, take shape: Text) -> Shape {
   proved require brain.cells.is_current(cell)
   claim result.cell == cell
+  claim result.parents == brain.cells.parents(cell) and cells.is_rising(result.ancestors)
+  claim every other: CellId {
+    result.ancestors.has(other) == brain.cells.descends_from(cell, other)
+  }
 
   Shape {
     cell,
