@@ -85,6 +85,35 @@ pub fn Cells.fragments(self, cell: CellId) -> read Set<Fragment> {
   @links.groups.members[@links.group_of(@births[cell - 1].anchor)]
 }
 
+// The cell's fragments among the table's first `count`, in the table's order.
+pub spec fn Cells.members(self, cell: CellId, count: Size) -> [Fragment] {
+  claim is_rising(result) and every fragment in result { fragment < count }
+  claim every fragment: Fragment {
+    result.has(fragment)
+      == (fragment < min(count, @fragment_count()) and @cell_of(fragment) == cell)
+  }
+
+  if count == 0 { return [] }
+  last: Fragment = count - 1
+  if last < @fragment_count() and @cell_of(last) == cell {
+    @members(cell, last) + [last]
+  } else {
+    @members(cell, last)
+  }
+}
+
+pub fn Cells.fragments_in_order(self, cell: CellId) -> List<Fragment> {
+  claim result == @members(cell, @fragment_count())
+
+  in_order = @fragments(cell).keys().sorted()
+  prove is_rising(in_order)
+  prove every fragment in in_order { @fragments(cell).has(fragment) }
+  prove every fragment in in_order { @members(cell, @fragment_count()).has(fragment) }
+  prove every fragment in @members(cell, @fragment_count()) { in_order.has(fragment) }
+  proof same_members_sorted(in_order, @members(cell, @fragment_count()), (a, b) => a < b)
+  in_order
+}
+
 pub fn Cells.parents(self, cell: CellId) -> [CellId] { @births[cell - 1].parents }
 
 // `ancestor` is a parent of the cell, or an ancestor of one of its parents.

@@ -1,7 +1,7 @@
 // What the follower prints: one JSON object on each line, whose "event" says which kind it is.
 import json { Json }
 import ./cells { CellId }
-import ./contacts { Ends }
+import ./contacts { Ends, contacts_with }
 import ./tables { Brain }
 
 pub type Event = start(Start) | edited(Edited) | refused(Refused) | shape(Shape) | failed(Failed)
@@ -34,12 +34,48 @@ pub Shape is Json
 
 pub data Connection { cell: CellId, contacts: Int }
 
+// All that the shape says of its cell is true of this brain.
+pub spec fn Shape.describes(self, brain: Brain) -> Bool {
+  brain.cells.is_current(@cell)
+    and brain.names_cell(@fragments, @cell)
+    and @parents == brain.cells.parents(@cell)
+    and cells.is_rising(@ancestors)
+    and lists_partners(@outputs, brain)
+    and lists_partners(@inputs, brain)
+    and every other: CellId {
+      @ancestors.has(other) == brain.cells.descends_from(@cell, other)
+        and shows(@outputs, other, brain.contacts.between(@cell, other, brain.cells))
+        and shows(@inputs, other, brain.contacts.between(other, @cell, brain.cells))
+    }
+}
+
+// Each partner is a current cell, and they're in order, with none twice.
+spec fn lists_partners(listed: [Connection], brain: Brain) -> Bool {
+  every at, partner in listed {
+    brain.cells.is_current(partner.cell)
+      and every before in 0..at { listed[before].cell < partner.cell }
+  }
+}
+
+// The partner is listed with this count, or isn't listed if that's 0.
+spec fn shows(listed: [Connection], partner: Int, count: Int) -> Bool {
+  (count != 0) == (any each in listed { each.cell == partner }) and every each in listed {
+    if each.cell == partner { each.contacts == count }
+  }
+}
+
 pub fn Shape.new(brain: Brain, cell: CellId, take shape: Text) -> Shape {
   proved require brain.cells.is_current(cell)
-  claim result.cell == cell
-  claim result.parents == brain.cells.parents(cell) and cells.is_rising(result.ancestors)
-  claim every other: CellId {
-    result.ancestors.has(other) == brain.cells.descends_from(cell, other)
+  claim result.cell == cell and result.shape == old shape and result.describes(brain)
+
+  prove every other: CellId {
+    contacts_with(other, cell, brain.contacts.outputs, brain.cells)
+        == brain.contacts.between(cell, other, brain.cells)
+      and contacts_with(other, cell, brain.contacts.inputs, brain.cells)
+        == brain.contacts.between(other, cell, brain.cells)
+  } by {
+    contacts.counts_match_the_rows(brain.contacts, cell, other, brain.cells)
+    contacts.counts_match_the_rows(brain.contacts, other, cell, brain.cells)
   }
 
   Shape {
@@ -54,6 +90,11 @@ pub fn Shape.new(brain: Brain, cell: CellId, take shape: Text) -> Shape {
 }
 
 fn connections(cell: CellId, ends: Ends, brain: Brain) -> List<Connection> {
+  claim lists_partners(result, brain)
+  claim every partner: CellId {
+    shows(result, partner, contacts_with(partner, cell, ends, brain.cells))
+  }
+
   counts = contacts.count_by_partner(cell, ends, brain.cells)
   counts.keys().sorted().map(partner => Connection { cell: partner, contacts: counts[partner] })
 }

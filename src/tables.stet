@@ -40,9 +40,18 @@ pub fn Names.find_link_ends(self, a: Str, b: Str) -> (Fragment, Fragment) {
 
 pub data Brain { names: Names, cells: Cells, contacts: Contacts }
 
+// The names are those of just the cell's fragments, each once and in their table's order.
+pub spec fn Brain.names_cell(self, names: [Text], cell: CellId) -> Bool {
+  members = @cells.members(cell, @cells.fragment_count())
+  names.size == members.size
+    and every at, fragment in members { @names.names.get(fragment) == names[at] }
+}
+
 // Returns the names of a current cell's fragments, in their table's order.
 pub fn Brain.fragment_names(self, cell: CellId) -> List<Text> {
-  @cells.fragments(cell).keys().sorted().map(fragment => copy @names.names[fragment])
+  claim @names_cell(result, cell)
+
+  @cells.fragments_in_order(cell).map(fragment => copy @names.names[fragment])
 }
 
 pub data BadTable { message: Text }

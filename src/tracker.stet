@@ -99,7 +99,10 @@ pub fn Tracker.accept(edit self, cell: CellId, take shape: Text) -> Shape? {
   claim (result is not none) == (old self).is_owed(cell) and not @is_owed(cell)
   claim has_same_other_jobs(@schedule, old @schedule, cell)
   claim if result is some(published) {
-    published.cell == cell and @brain.cells.is_current(published.cell)
+    published.cell == cell
+      and @brain.cells.is_current(published.cell)
+      and published.describes(@brain)
+      and published.shape == old shape
   }
 
   if not @is_owed(cell) { return none }
