@@ -26,6 +26,13 @@ type Follower {
 
 // Follows the edits on standard input, until it has ended and no cell is owed a shape.
 pub fn run(take state: Tracker, options: helpers.Options) -> Problems {
+  // The tracker's and the helpers' rules can't be got round by calling them from somewhere else.
+  claim never uses Tracker.apply except [Follower.apply_line]
+  claim never uses Helpers.cancel except [Follower.apply_line]
+  claim never uses Helpers.start except [Follower.work_on_shapes]
+  claim never uses Tracker.accept except [Follower.handle_answer]
+  claim never uses events.Shape.new except [Tracker.accept]
+
   var follower = Follower {
     state,
     pool: Helpers.new(options),
@@ -41,6 +48,12 @@ pub fn run(take state: Tracker, options: helpers.Options) -> Problems {
 }
 
 fn Follower.follow(edit self) {
+  // A run only ends well once the input has, and no cell is still owed a shape.
+  claim if succeeds { @has_input_ended and @state.schedule.jobs.is_empty() }
+
+  // Cells only stop waiting to settle when there can be no more edits.
+  claim before Tracker.end_edits(_, _) { last Follower.wait returned :closed }
+
   @print_starting_cells()
   while not (@has_input_ended and @state.schedule.jobs.is_empty() and @pool.is_idle()) {
     if tasks.is_canceled() { fail Stop.canceled }
@@ -85,6 +98,13 @@ fn Follower.time_until_work(self) -> Duration {
 }
 
 fn Follower.work_on_shapes(edit self) {
+  // A helper is only started for the cell that the schedule chose, and is given its fragments.
+  claim before Helpers.start(_, cell, fragments) {
+    last Tracker.start_next returned some(chosen)
+      and chosen == cell
+      and (old @state.brain).names_cell(fragments, cell)
+  }
+
   if @pool.take_answer() is some((cell, answer)) {
     @handle_answer(cell, answer)
   } else if @pool.has_room() and @state.start_next(Clock.monotonic()) is some(cell) {
@@ -93,6 +113,12 @@ fn Follower.work_on_shapes(edit self) {
 }
 
 fn Follower.handle_answer(edit self, cell: CellId, take answer: Answer) {
+  // A shape that's accepted is printed, before any edit can retire its cell.
+  claim Tracker.apply never called
+  claim after Tracker.accept(_, _, _) returned some(shape) {
+    Follower.print(lines: Event.shape(shape).line()) called
+  }
+
   match take answer {
     :shape(text) => if @state.accept(cell, text) is some(shape) {
       @print(Event.shape(shape).line())
@@ -141,6 +167,24 @@ fn Follower.next_line(edit self, edit chunk: List<u8>) -> Bool {
 
 // Applies the input's current line, and returns what to report, unless it's blank or a comment.
 fn Follower.apply_line(edit self) -> Event? {
+  // The helpers of the cells that an edit retires are told to stop, and no others are.
+  claim if result is some(:edited(edited)) {
+    every cell in edited.retired { Helpers.cancel(cell: cell) called }
+  }
+
+  claim before Helpers.cancel(_, cell) {
+    last Tracker.apply returned change and change.retired.has(cell)
+  }
+
+  // What's reported is what was done.
+  claim if result is some(:edited(edited)) {
+    last Tracker.apply returned change
+      and edited.retired == change.retired
+      and edited.created == change.created
+  } else {
+    identical(@state, old @state)
+  }
+
   line = @input.number
   {
     next = try edits.parse(@input.line_with_ending(), @state.brain)
