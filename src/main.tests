@@ -5,6 +5,7 @@ import sim
 import tasks
 import server/scenarios { CommandResult, HostProcess, run_command, start_command, write_file }
 import ./events
+import ./model { Model, names }
 
 with scenarios
 
@@ -228,61 +229,13 @@ table Pause | time: Duration {
   helper    | 10s
 }
 
+// A flip cuts the link if it's there, and makes it otherwise. The others may do nothing or be
+// refused.
+type Verb = flip | join | cut | snip
+
 type Position = Int where 0 <= it < 6
-data Step { a: Position, b: Position, then: Pause }
-type Steps = List<Step> where it.size <= 12
-
-const names: List<Text> = ["a", "b", "c", "d", "e", "f"]
-const contact_rows = [(0, 3), (0, 3), (1, 4), (4, 5), (5, 2)]
-
-// Labels each fragment with the lowest one that it's connected to.
-fn plain_labels(links: [(Int, Int)]) -> List<Int> {
-  var labels = List.filled_by(names.size, fragment => Int(fragment))
-  for _ in names {
-    for (a, b) in links {
-      lowest = min(labels[a], labels[b])
-      labels[a] = lowest
-      labels[b] = lowest
-    }
-  }
-
-  labels
-}
-
-// Reads the output as a user would, and returns the fragments of the cells that are left.
-fn check_output(stdout: Str) -> Map<Int, List<Text>> {
-  var current = Map<Int, List<Text>>(), owed = Set<Int>()
-  for event in events_in(stdout) {
-    match event {
-      :start(start) => current[start.cell] = start.fragments
-      :edited(edited) => {
-        for cell in edited.retired {
-          expect current.swap_remove(cell) is not none
-          owed.swap_remove(cell)
-        }
-
-        for cell in edited.created {
-          current[cell] = []
-          owed.add(cell)
-        }
-      }
-      :shape(shape) => {
-        expect owed.swap_remove(shape.cell)
-        expect shape.shape == "{shape.cell}: {shape.fragments.join(" ")}\n"
-        expect (shape.outputs + shape.inputs).all(partner => current.has(partner.cell))
-        expect shape.outputs.sum(partner => partner.contacts)
-          == contact_rows.count(((pre, _)) => shape.fragments.has(names[pre]))
-        expect shape.inputs.sum(partner => partner.contacts)
-          == contact_rows.count(((_, post)) => shape.fragments.has(names[post]))
-        current[shape.cell] = shape.fragments
-      }
-      :refused(_) | :failed(_) => expect false
-    }
-  }
-
-  expect owed.is_empty()
-  current
-}
+data Step { verb: Verb, a: Position, b: Position, then: Pause }
+type Steps = List<Step> where it.size <= 20
 
 test "however edits and helpers overlap, just the surviving cells are published" (
   steps: Steps,
@@ -293,20 +246,17 @@ test "however edits and helpers overlap, just the surviving cells are published"
       Exec.register_once("mesh", Script { steps: [:sleep(5s)], code: 1 })
     }
 
-    var links: List<(Int, Int)> = [(0, 1), (1, 2), (0, 2), (3, 4)]
+    var expected = Model.new()
     process = start_command("{usual} --jobs 2")
     for step in steps {
-      if step.a == step.b { continue }
-      link: (Int, Int) = (min(step.a, step.b), max(step.a, step.b))
-      action = if links.has(link) { "cut" } else { "join" }
-      if links.has(link) { links.retain(other => other != link) } else { links.push(link) }
-      process.type_text("{action} {names[step.a]} {names[step.b]}\n")
+      flipped = if expected.has_link(step.a, step.b) { Verb.cut } else { Verb.join }
+      verb = if step.verb is :flip { flipped } else { step.verb }
+      expected.apply(verb.name, step.a, step.b)
+      process.type_text("{verb.name} {names[step.a]} {names[step.b]}\n")
       pass(step.then.time)
     }
 
-    expect finish(process) == 0
-    labels = plain_labels(links)
-    expected = names.group_by(name => labels[name[0] - 'a']).values()
-    expect check_output(process.stdout()).values().sorted() == expected.sorted()
+    expect finish(process) == Int(expected.reports.any(event => event is :refused(_)))
+    expected.check_output(events_in(process.stdout()))
   })
 }
