@@ -2,10 +2,12 @@
 import exec { Script }
 import json
 import sim
+import sockets
 import tasks
 import server/scenarios { CommandResult, HostProcess, run_command, start_command, write_file }
 import ./events
 import ./model { Model, names }
+import ./timing { History, Run }
 
 with scenarios
 
@@ -18,7 +20,7 @@ fn mesh() -> u8 {
 }
 
 // Cell 1 is the ring a-b-c, cell 2 is d-e, and cell 3 is f.
-fn with_brain(scene: fn()) {
+fn with_helper(helper: concurrent fn() -> u8, scene: fn()) {
   files: [(Str, [u8])] = [
     ("brain/fragments.csv", "fragment\na\nb\nc\nd\ne\nf\n"),
     ("brain/links.csv", "a,b\na,b\nb,c\nc,a\nd,e\n"),
@@ -26,8 +28,10 @@ fn with_brain(scene: fn()) {
   ]
 
   sim.set_max_delay(0ms)
-  scenarios.run(main, autostart: false, files: files, other_programs: _ => mesh(), scene)
+  scenarios.run(main, autostart: false, files: files, other_programs: _ => helper(), scene)
 }
+
+fn with_brain(scene: fn()) { with_helper(() => mesh(), scene) }
 
 const usual = "brain --helper mesh"
 
@@ -237,26 +241,130 @@ type Position = Int where 0 <= it < 6
 data Step { verb: Verb, a: Position, b: Position, then: Pause }
 type Steps = List<Step> where it.size <= 20
 
-test "however edits and helpers overlap, just the surviving cells are published" (
+table Work  | time: Duration {
+  quick     | 5s
+  slow      | 10s
+  very_slow | 1m
+}
+
+// What a helper does when it's told to stop.
+type Reaction = exits | answers_anyway | carries_on
+
+data Plan { work: Work, is_broken: Bool = false, when_stopped: Reaction = :exits }
+type Plans = List<Plan> where it.size > 0
+
+type Note = is_alive | was_told_to_stop | has_answered
+
+// The helpers follow the plans in turn, and note what happens to them.
+port Workshop {
+  begin(cell: Size, fragments: [Text]) -> (Size, Plan)
+  note(run: Size, what: Note)
+}
+
+shared type Diary {
+  opened: MonotonicTime = MonotonicTime.distant_past(),
+  plans: List<Plan> = [],
+  runs: List<Run> = [],
+}
+
+fn Diary.now(self) -> Duration { Clock.monotonic() - @opened }
+
+Diary is Workshop {
+  fn begin(edit self, cell: Size, fragments: [Text]) -> (Size, Plan) {
+    run = @runs.size
+    @runs.push(Run { cell, fragments, started: @now(), ended: @now() })
+    (run, @plans[run % @plans.size])
+  }
+
+  fn note(edit self, run: Size, what: Note) {
+    @runs[run].ended = @now()
+    match what {
+      :is_alive => {}
+      :was_told_to_stop => @runs[run].told_to_stop = @now()
+      :has_answered => @runs[run].has_answered = true
+    }
+  }
+}
+
+with Workshop = Diary {}
+
+fn planned_helper() -> u8 {
+  cell = Size.of(Env.args()[0].to_int() else return 1) else return 1
+  input = io.read_stdin() catch _ { return 1 }
+  fragments = input.utf8_lossy().lines().map(line => copy line)
+  (run, plan) = Workshop.begin(cell, fragments)
+  (_, signal) = sockets.until_signal([:term], 1h, () => pass(plan.work.time))
+  if signal is not none {
+    Workshop.note(run, :was_told_to_stop)
+    match plan.when_stopped {
+      :exits => return 143
+      :answers_anyway => pass(1s)
+      // It can't see itself being killed, so it notes each second that it lives through.
+      :carries_on => for _ in 0..60 {
+        pass(1s)
+        Workshop.note(run, :is_alive)
+      }
+    }
+  }
+
+  Workshop.note(run, :is_alive)
+  Console.print("{cell}: {fragments.join(" ")}")
+  if plan.is_broken { return 1 }
+  Workshop.note(run, :has_answered)
+  0
+}
+
+// Makes the edits, checks all that was printed and when each helper ran, and returns the latter.
+fn check_run(steps: [Step], plans: Plans) -> List<Run> {
+  Workshop.plans = plans
+  with_helper(
+    () => planned_helper(),
+    () => {
+      Workshop.opened = Clock.monotonic()
+      var expected = Model.new()
+      process = start_command(
+        "{usual} --jobs {timing.jobs} --settle {timing.settle}"
+          + " --attempts {timing.attempts} --retry-delay {timing.retry_delay}"
+      )
+
+      for step in steps {
+        flipped = if expected.has_link(step.a, step.b) { Verb.cut } else { Verb.join }
+        verb = if step.verb is :flip { flipped } else { step.verb }
+        expected.apply(verb.name, step.a, step.b, Workshop.now())
+        process.type_text("{verb.name} {names[step.a]} {names[step.b]}\n")
+        pass(step.then.time)
+      }
+
+      input_ended = Workshop.now()
+      exit_code = finish(process)
+      printed = events_in(process.stdout())
+      expected.check_output(printed)
+      History { model: expected, runs: Workshop.runs, input_ended }.check(printed)
+      expect exit_code == Int(printed.any(event => event is :refused(_) | :failed(_)))
+    },
+  )
+
+  Workshop.runs
+}
+
+test "however edits and helpers overlap, just the surviving cells are published, and on time" (
   steps: Steps,
-  is_first_helper_broken: Bool,
+  plans: Plans,
 ) {
-  with_brain(() => {
-    if is_first_helper_broken {
-      Exec.register_once("mesh", Script { steps: [:sleep(5s)], code: 1 })
-    }
+  _ = check_run(steps, plans)
+}
 
-    var expected = Model.new()
-    process = start_command("{usual} --jobs 2")
-    for step in steps {
-      flipped = if expected.has_link(step.a, step.b) { Verb.cut } else { Verb.join }
-      verb = if step.verb is :flip { flipped } else { step.verb }
-      expected.apply(verb.name, step.a, step.b)
-      process.type_text("{verb.name} {names[step.a]} {names[step.b]}\n")
-      pass(step.then.time)
-    }
+test "a retired cell's helper is told to stop at once, and its answer isn't published" {
+  when_stopped = each(Reaction.all)
+  runs = check_run(
+    [
+      Step { verb: :join, a: 0, b: 3, then: :helper },
+      Step { verb: :join, a: 0, b: 5, then: :helper },
+    ],
+    [Plan { work: :slow, when_stopped }],
+  )
 
-    expect finish(process) == Int(expected.reports.any(event => event is :refused(_)))
-    expected.check_output(events_in(process.stdout()))
-  })
+  expect runs.map(run => (run.cell, run.started)) == [(4, 5s), (5, 15s)]
+  expect runs[0].told_to_stop == 10s and runs[0].has_answered == (when_stopped is :answers_anyway)
+  expect runs[0].ended == 10s + 1s * Int(when_stopped)
 }

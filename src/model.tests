@@ -13,8 +13,12 @@ pub data Cell {
   fragments: List<Text>,
   parents: List<Size> = [],
   ancestors: List<Size> = [],
-  is_retired: Bool = false,
+  // When each edit at one of its fragments was applied, beginning with the one that made it.
+  edited_at: List<Duration> = [],
+  retired_at: Duration = forever,
 }
+
+pub fn Cell.is_starting_cell(self) -> Bool { @parents.is_empty() }
 
 pub data Model {
   links: List<(Int, Int)>,
@@ -48,7 +52,7 @@ fn Model.connected_to(self, start: Int) -> List<Text> {
 }
 
 fn Model.cell_of(self, fragment: Int) -> Cell {
-  @cells.first_where(cell => not cell.is_retired and cell.fragments.has(names[fragment]))
+  @cells.first_where(cell => cell.retired_at == forever and cell.fragments.has(names[fragment]))
     else panic("every fragment has a cell")
 }
 
@@ -61,7 +65,7 @@ fn refusal(verb: Str, a: Int, b: Int, is_linked: Bool) -> Text? {
   none
 }
 
-pub fn Model.apply(edit self, verb: Str, a: Int, b: Int) {
+pub fn Model.apply(edit self, verb: Str, a: Int, b: Int, now: Duration) {
   @line += 1
   if refusal(verb, a, b, @has_link(a, b)) is some(reason) {
     @reports.push(:refused(Refused { line: @line, reason }))
@@ -77,7 +81,7 @@ pub fn Model.apply(edit self, verb: Str, a: Int, b: Int) {
     retired = Set.of([@cell_of(a).id, @cell_of(b).id]).keys().sorted()
     inherited = retired + retired.flat_map(parent => copy @cells[parent - 1].ancestors)
     ancestors = Set.of(inherited).keys().sorted()
-    for parent in retired { @cells[parent - 1].is_retired = true }
+    for parent in retired { @cells[parent - 1].retired_at = now }
 
     ends: List<Int> = if verb == "join" { [a] } else { [a, b] }
     for end in ends {
@@ -87,6 +91,7 @@ pub fn Model.apply(edit self, verb: Str, a: Int, b: Int) {
     }
   }
 
+  for id in Set.of([@cell_of(a).id, @cell_of(b).id]) { @cells[id - 1].edited_at.push(now) }
   @reports.push(:edited(Edited { line: @line, retired, created }))
 }
 
@@ -131,7 +136,7 @@ pub fn Model.check_output(self, printed: [Event]) {
         expect owed.swap_remove(shape.cell)
         @check_shape(shape, current)
       }
-      :failed(_) => expect false
+      :failed(failed) => expect owed.swap_remove(failed.cell)
       :refused(_) => {}
     }
   }

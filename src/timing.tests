@@ -1,0 +1,119 @@
+// Checks when each helper was started and stopped, against README.md and NOTES.md. Two things that
+// happen at the very same time may go in either order.
+import ./events { Event }
+import ./model { Cell, Model }
+
+pub const jobs = 2
+pub const attempts = 2
+pub const settle = 5s
+pub const retry_delay = 3s
+const grace = 2s
+
+// Even with no follower, std/children holds up its caller for a simulated 1 ms over each child that
+// it has to kill. It does so at each time limit too, so those have cases of their own in
+// main.tests.
+const kill_lag = 1ms * jobs
+
+// One helper's life, as it saw it. Times count from the start of the test.
+pub data Run {
+  cell: Size,
+  fragments: List<Text>,
+  started: Duration,
+  told_to_stop: Duration? = none,
+  ended: Duration,
+  has_answered: Bool = false,
+}
+
+pub data History { model: Model, runs: List<Run>, input_ended: Duration }
+
+fn Run.is_running(self, time: Duration) -> Bool { @started <= time < @ended }
+
+fn History.runs_of(self, cell: Cell) -> List<Run> { @runs.filter(run => run.cell == cell.id) }
+
+// Returns the time by which the follower has seen what happened at `time`.
+fn History.noticed_by(self, time: Duration) -> Duration {
+  killed = @runs.filter(run => run.told_to_stop == run.ended - grace and run.ended <= time)
+  max(time, killed.map(run => run.ended + kill_lag).max() else time)
+}
+
+fn History.due(self, last_edit: Duration, last_failure: Duration?) -> Duration {
+  settled = min(last_edit + settle, @input_ended)
+  if last_failure is some(failed) { max(settled, failed + retry_delay) } else { settled }
+}
+
+// Returns when the cell falls due, if it's waiting for a helper once all that happens at `time`
+// has.
+fn History.waiting_until(self, cell: Cell, time: Duration) -> Duration? {
+  if cell.is_starting_cell() or cell.retired_at <= time { return none }
+  last_edit = try cell.edited_at.filter(edited => edited <= time).last()
+  tried = @runs_of(cell).filter(run => run.started <= time)
+  if tried.size == attempts or tried.any(run => run.is_running(time) or run.has_answered) {
+    return none
+  }
+
+  @due(last_edit, tried.last().map(run => @noticed_by(run.ended)))
+}
+
+fn History.check_request(self, cell: Cell, run: Run, earlier: [Run]) {
+  expect not cell.is_starting_cell() and run.started <= cell.retired_at
+  expect run.fragments == cell.fragments
+  expect earlier.size < attempts and not earlier.any(failure => failure.has_answered)
+  expect @runs.count(other => other.is_running(run.started)) <= jobs
+
+  // It isn't early, and hasn't gone ahead of a cell that was due before it.
+  last_edit = cell.edited_at.filter(edited => edited < run.started).last() else cell.edited_at[0]
+  due = @due(last_edit, earlier.last()?.ended)
+  expect run.started >= due
+  expect @model.cells.all(other => (@waiting_until(other, run.started) else forever) >= due)
+}
+
+// A helper is stopped as soon as its cell vanishes, and for no other reason.
+fn check_stop(cell: Cell, run: Run) {
+  if run.told_to_stop is some(told) {
+    expect told == cell.retired_at and run.ended <= told + grace
+  } else {
+    expect run.ended <= cell.retired_at
+  }
+}
+
+// No cell that's due is left waiting while there's room for another helper.
+fn History.check_nothing_is_late(self) {
+  edit_times = @model.cells.flat_map(cell => copy cell.edited_at)
+  changes = edit_times + @runs.map(run => @noticed_by(run.ended)) + [@input_ended]
+  for change in changes {
+    for wait in [0s, settle, retry_delay] {
+      time = @noticed_by(change + wait)
+      if @runs.count(run => run.is_running(time)) >= jobs { continue }
+      expect @model.cells.all(cell => (@waiting_until(cell, time) else forever) > time)
+    }
+  }
+}
+
+// A cell is published if a helper succeeded while it was current, and fails if all its attempts
+// did.
+fn History.check_outcome(self, cell: Cell, printed: [Event]) {
+  is_published = printed.any(event => event is :shape(shape) and shape.cell == cell.id)
+  is_failed = printed.any(event => event is :failed(failed) and failed.cell == cell.id)
+  tried = @runs_of(cell)
+  if tried.last() is some(last) and last.ended <= cell.retired_at {
+    if last.ended == cell.retired_at and not is_published and not is_failed { return }
+    expect is_published == last.has_answered
+    expect is_failed == (tried.size == attempts and not last.has_answered)
+  } else {
+    expect not is_published and not is_failed
+  }
+}
+
+pub fn History.check(self, printed: [Event]) {
+  for cell in @model.cells {
+    tried = @runs_of(cell)
+    for at, run in tried {
+      @check_request(cell, run, tried[..at])
+      check_stop(cell, run)
+    }
+
+    @check_outcome(cell, printed)
+  }
+
+  @check_nothing_is_late()
+}
