@@ -4,6 +4,7 @@ import json
 import sim
 import sockets
 import tasks
+import unix { SignalKind }
 import server/scenarios { CommandResult, HostProcess, run_command, start_command, write_file }
 import ./events
 import ./model { Model, names }
@@ -85,6 +86,14 @@ test "a table that's missing or wrong stops the run" {
   })
 }
 
+test "an option that's out of range stops the run" {
+  wrong = each("--jobs 0", "--attempts 0", "--timeout 0s", "--settle soon")
+  with_brain(() => {
+    run = run_command("{usual} {wrong}", input: "cut d e\n")
+    expect run.exit_code == 2 and run.stdout == "" and run.stderr.contains(wrong.cut(' ').0)
+  })
+}
+
 test "a cut makes new cells only once no other path is left" {
   with_brain(() => {
     stdout = starting_cells + lines([
@@ -162,6 +171,26 @@ test "no more helpers run at once than --jobs allows" {
   })
 }
 
+test "by default, four helpers run at once" {
+  with_brain(() => {
+    process = start_command(usual, piped_input: "cut d e\ncut a b\ncut a c\ncut b c\n")
+    pass(9s)
+    expect requests() == "4 5 6 8"
+    expect process.wait_for_exit(12s) == 0 and requests() == "4 5 6 8 9"
+  })
+}
+
+test "by default, a helper that failed is tried again after 5 s" {
+  with_brain(() => {
+    Exec.register_once("mesh", Script { code: 1 })
+    process = start_command(usual, piped_input: "join a d\n")
+    pass(4999ms)
+    expect requests() == "4"
+    pass(2ms)
+    expect requests() == "4 4" and process.wait_for_exit(11s) == 0
+  })
+}
+
 test "a helper that fails has none of its output published" {
   with_brain(() => {
     Exec.register("mesh", Script { steps: [:stdout("half a mesh")], code: 3 }, ["4"])
@@ -203,12 +232,14 @@ test "a helper that's missing stops the run" {
 }
 
 test "a signal stops the helpers, and nothing more is published" {
+  (sent, exit_code) = each((SignalKind.term, 143), (SignalKind.int, 130), (SignalKind.hup, 129))
   with_brain(() => {
     process = start_command(usual)
     process.type_text("cut d e\n")
     pass(6s)
-    process.signal(:term)
-    expect process.wait_for_exit(3s) == 143 and Exec.signals.count(signal => signal == :term) >= 2
+    process.signal(sent)
+    expect process.wait_for_exit(3s) == exit_code
+      and Exec.signals.count(signal => signal == :term) >= 2
     expect process.stdout().ends_with("\"created\":[4,5]}\n") and process.stderr() == ""
   })
 }
@@ -367,4 +398,22 @@ test "a retired cell's helper is told to stop at once, and its answer isn't publ
   expect runs.map(run => (run.cell, run.started)) == [(4, 5s), (5, 15s)]
   expect runs[0].told_to_stop == 10s and runs[0].has_answered == (when_stopped is :answers_anyway)
   expect runs[0].ended == 10s + 1s * Int(when_stopped)
+}
+
+test "what a helper answers after its time is up isn't published" {
+  Workshop.plans = [Plan { work: :very_slow, when_stopped: :answers_anyway }]
+  with_helper(
+    () => planned_helper(),
+    () => {
+      Workshop.opened = Clock.monotonic()
+      run = run_command("{usual} --timeout 15s --attempts 1", input: "join a d\n")
+      expect Workshop.runs.size == 1 and Workshop.runs[0].has_answered
+      expect run.exit_code == 1
+        and run.stdout
+          == starting_cells + lines([
+            `{"event":"edited","line":1,"retired":[1,2],"created":[4]}`,
+            `{"event":"failed","cell":4,"reason":"the helper took too long"}`,
+          ])
+    },
+  )
 }

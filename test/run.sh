@@ -14,6 +14,7 @@ eventually() {
 }
 
 is_gone() { ! kill -0 "$(cat "$1")" 2> /dev/null; }
+has_exited() { is_gone "$1" || grep -q ') Z' "/proc/$(cat "$1")/stat"; }
 published() { sed -n 's/^{"event":"shape","cell":\([0-9]*\),.*/\1/p' out | sort -n | xargs; }
 
 printf 'fragment\na\nb\nc\n' > fragments.csv
@@ -57,6 +58,67 @@ wait $! || code=$?
 exec 3>&-
 [ $code = 143 ] || fail "exit code: $code"
 is_gone pid || fail "the helper's child is still running"
+
+echo "a helper that ignores SIGTERM is killed, even while edits pour in"
+rm pid
+cat > stubborn_for_4 <<'END'
+#!/bin/sh
+if [ "$1" = 4 ]; then
+  trap '' TERM
+  echo $$ > pid.new && mv pid.new pid
+  exec sleep 60
+fi
+cat
+END
+chmod +x stubborn_for_4
+"$PROGRAM" . --helper ./stubborn_for_4 --settle 0s < edits > /dev/null &
+follower=$!
+exec 3> edits
+echo 'join a b' >&3
+eventually test -f pid
+timeout 30 yes 'join b c' >&3 &
+eventually is_gone pid
+kill $!
+wait $! 2> /dev/null || true
+kill -TERM $follower
+code=0
+wait $follower || code=$?
+exec 3>&-
+[ $code = 143 ] || fail "exit code: $code"
+
+echo "an edit that's waiting is applied before an answer that's waiting"
+rm pid
+cat > held_for_4 <<'END'
+#!/bin/sh
+cat
+if [ "$1" = 4 ]; then
+  echo $$ > pid.new && mv pid.new pid
+  for _ in $(seq 400); do [ -f go ] || sleep 0.05; done
+fi
+END
+chmod +x held_for_4
+"$PROGRAM" . --helper ./held_for_4 --settle 0s < edits > out &
+exec 3> edits
+echo 'join a b' >&3
+eventually test -f pid
+kill -STOP $!
+touch go
+eventually has_exited pid
+echo 'join b c' >&3
+kill -CONT $!
+exec 3>&-
+wait $!
+[ "$(published)" = 5 ] || fail "published: $(published)"
+
+echo "a helper that leaves a process running has failed, and its errors are passed on"
+printf '#!/bin/sh\ncat\necho oops >&2\nsleep 60 &\necho $! > pid\n' > untidy
+chmod +x untidy
+code=0
+echo 'join a b' | "$PROGRAM" . --helper ./untidy --attempts 1 > out 2> err || code=$?
+[ $code = 1 ] || fail "exit code: $code"
+grep -q '"cell":4,"reason":"the helper left a process running"' out
+grep -q '^oops$' err
+eventually is_gone pid
 
 echo "a backlog is applied before any shape is requested"
 awk 'BEGIN { for (i = 0; i < 100000; i++) print "join a b\ncut a b" }' > backlog
