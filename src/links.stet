@@ -154,7 +154,6 @@ fn Search.step(edit self, neighbors: Neighbors, other: Search) -> Bool {
 
   linked = neighbors[@order[@done]]
   for fragment in linked {
-    invariant @start == old @start and @done == old @done and (old @order).is_prefix_of(@order)
     invariant @sees_only_connected(neighbors)
       and @has_missed_nothing(neighbors)
       and not @seen.has(other.start)
@@ -163,6 +162,8 @@ fn Search.step(edit self, neighbors: Neighbors, other: Search) -> Bool {
     proof paths.link_connects(neighbors, @order[@done], fragment)
     proof paths.connected_through(neighbors, @start, @order[@done], fragment)
     proof paths.connected_both_ways(neighbors, other.start, fragment)
+
+    // If the other search has been here too, the two paths make one from start to start.
     proof paths.connected_through(neighbors, @start, fragment, other.start)
     if other.seen.has(fragment) { return false }
     if @seen.add(fragment) { @order.push(fragment) }
@@ -189,8 +190,10 @@ fn severed_side(neighbors: Neighbors, a: Fragment, b: Fragment) -> Set<Fragment>
   proof paths.connected_both_ways(neighbors, b, a)
   var from_a = Search.new(a), from_b = Search.new(b)
   loop {
-    // So whichever search finishes first has seen exactly what's connected to its start.
+    // Each search has missed nothing so far.
     invariant from_a.sees_only_connected(neighbors) and from_a.has_missed_nothing(neighbors)
+
+    // So whichever finishes first has seen exactly what's connected to its start.
     invariant from_b.sees_only_connected(neighbors) and from_b.has_missed_nothing(neighbors)
 
     if from_a.is_finished() { return from_a.seen }

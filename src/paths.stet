@@ -158,6 +158,8 @@ pub proof fn connected_with_link(
   still_connected(smaller, larger, a, b, b, y)
   link_connects(larger, a, b)
   link_connects(larger, b, a)
+
+  // A path may cross the link in either direction.
   connected_through(larger, x, a, b)
   connected_through(larger, x, b, y)
   connected_through(larger, x, b, a)
@@ -185,12 +187,14 @@ pub proof fn connected_without_link(
 
   connected_with_link(smaller, larger, a, b, x, y)
   if group_of[a] == group_of[b] {
+    // The path from a to b stands in for the link, in either direction.
     connected_both_ways(smaller, a, b)
     connected_through(smaller, x, a, b)
     connected_through(smaller, x, b, y)
     connected_through(smaller, x, b, a)
     connected_through(smaller, x, a, y)
   } else {
+    // A path across the link would have its ends in two groups.
     connected_in_one_group(smaller, group_of, x, a)
     connected_in_one_group(smaller, group_of, x, b)
     connected_in_one_group(smaller, group_of, a, y)
@@ -226,6 +230,7 @@ proof fn path_without_link(
     spec before = path[path.size - 2]
     path_without_link(smaller, larger, a, b, path[..path.size - 1], x, before)
     if is_linked(smaller, before, y) {
+      // The last step extends whichever path reached the fragment before it.
       link_connects(smaller, before, y)
       connected_through(smaller, x, before, y)
       connected_through(smaller, a, before, y)

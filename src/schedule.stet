@@ -84,17 +84,7 @@ pub fn Schedule.follow(edit self, change: Change, now: MonotonicTime) {
     }
   }
 
-  for at, retired in change.retired {
-    invariant every cell: CellId {
-      if change.retired[..at].has(cell) {
-        not @jobs.has(cell)
-      } else {
-        @jobs.get(cell) == (old @jobs).get(cell)
-      }
-    }
-
-    @remove(retired)
-  }
+  for retired in change.retired { @remove(retired) }
 
   for created in change.created { @add(created, now) }
 }
