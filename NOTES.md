@@ -10,13 +10,15 @@
   of edits in a cell's past.
 
 ## Rules that must always hold
-1. Every fragment belongs to exactly one current cell.
+1. Every fragment belongs to exactly one current cell, with just those that a path connects it to.
 2. A cut makes new cells only if no other path still connects its two sides, and then it always does.
 3. Edits never change the total number of contacts.
 4. A shape is never published for a retired identifier.
 5. A cell keeps its identifier until its fragments change, and no identifier is used twice.
 6. A shape isn't requested while its cell is still being edited, and work on a vanished cell stops.
 7. Every changed cell that survives is published once, or else reported as failed.
+8. A shape has just its cell's fragments and ancestry, and counts each contact for the cell at its far
+   end.
 
 ## Other rules
 - The starting cells get no shapes. They're numbered from 1, in the order of their first fragments.
@@ -24,13 +26,14 @@
 - A join within one cell adds its link and changes no identifier. Making a link twice is the same as
   making it once.
 - An edit that changes no cell restarts that cell's wait to settle, but doesn't stop its helper.
+  A refused edit doesn't restart the wait.
 - These are refused: a cut where there's no link, an unknown fragment, the same fragment twice, and a
   last line with no line ending, which may be part of a different edit.
 - Edits that are waiting to be read are applied before a shape is requested or published. So
   replaying a log from a file only makes the shapes of the cells that survive it.
 - Shapes are requested in the order that they fall due, and published in the order that they finish.
-- A helper has failed if it prints nothing but whitespace, or leaves a process running. Its standard
-  error goes to the follower's.
+- A helper has failed if it prints nothing but whitespace, leaves a process running, or answers after
+  its time is up. Its standard error goes to the follower's.
 - A contact between two fragments of one cell is in both that cell's `outputs` and its `inputs`.
 - A shape lists its fragments in their table's order, and other cells by identifier.
 - SIGINT, SIGTERM and SIGHUP stop the helpers, and end the run without the shapes that were owed.

@@ -58,19 +58,50 @@ input or helper can't be used, and 3 if output was lost.
 Two million fragments with five million contacts load in about 8 seconds, and take 1.3 GB.
 
 ## What's proved and what's tested
-Proved, for any fragments, links and edits:
-- Every fragment belongs to exactly one current cell, and linked fragments are in the same one.
-- A cut makes new cells if no other path connects its two sides, and only then.
-- An edit gives identifiers that were never used before to the cells that it joins or splits, and
-  leaves every other cell's alone. A refused cut changes nothing.
-- A cell's counts add up to its fragments' contacts, and all current cells' counts add up to the
-  number in the table, which no edit changes. How a cell's total is divided among its partners is
-  only tested.
-- A cell is chosen for a request, and a helper's answer is accepted, only if that cell is current.
-  That the shape is then printed before the next edit is applied is only tested.
-- Every new cell is owed a shape, and no edit cancels that unless it retires the cell.
+These are proved for any fragments, links, contacts and edits. The proofs are about calls that return,
+so they don't rule out a crash or a hang.
 
-Only tested, on a simulated machine, against plain models and with real processes: reading the
-tables and edits, the starting cells, ancestry, what's printed, settling, retries, time limits,
-stopping helpers, and that every cell that's owed a shape ends up published once or reported as
-failed. That no more than `--jobs` helpers run is checked at each start.
+**Cells**
+- Every fragment belongs to exactly one current cell. Two fragments are in the same cell exactly when
+  a path of links connects them, both at the start and after every edit.
+- Once its line has been parsed, an edit is refused just if it cuts where there's no link. A refused
+  edit changes nothing, not even when a shape is requested.
+- Any other edit adds or removes its own link, and no other. A join makes a new cell exactly when no
+  path connected its ends, and a cut makes new cells exactly when none is left.
+- A cell keeps its identifier exactly as long as it keeps its fragments, and no identifier is used
+  twice.
+- A new cell's parents are just the cells that its fragments were in, and they never change.
+
+**Shapes**
+- A helper's answer becomes a shape only if its cell is current and still owed one. That shape is
+  sent to be printed before any further edit is applied.
+- It lists just its cell's fragments, parents and ancestors, each once and in order.
+- Its `outputs` and `inputs` give, for each current cell, the number of the table's rows in that
+  direction. They leave out only the cells that have none.
+- No edit changes the contacts, and all current cells' counts add up to the number in the table.
+
+**Requests**
+- Every new cell is owed a shape, until an answer is accepted, its attempts have all failed or it's
+  retired. A run doesn't finish while one is owed, unless an error or a signal stops it.
+- An edit restarts the wait to settle for the cells at its two ends, and for no others. Only the end
+  of the input cuts that wait short.
+- A helper is started only for a current cell that has waited to settle, and for any retry, and it's
+  started with that cell's fragments. Of the cells that are ready, the one that fell due first goes
+  first.
+- The helpers that an edit cancels are exactly those of the cells that it retires.
+
+**Where the proofs stop.** They begin at a parsed row or edit, a time that the event loop read, and
+an answer that it was handed. They end at a call to print a line, or to start or cancel a helper. So
+these are only tested, on a simulated machine, against plain models and with real processes:
+- Reading the options, the tables and the edits, and how the starting cells are numbered.
+- The JSON, the writing of it, and that nothing else is printed.
+- That the event loop wakes in time, passes on the right time, and applies waiting edits first.
+- Running a helper, matching its output to its cell, time limits, and that a canceled one really stops.
+- That every cell that's owed a shape does end up published or reported as failed.
+- Signals and exit codes.
+
+The widest of those tests draws edits, including refused ones, along with helpers that are slow, fail,
+answer after they're told to stop or never stop. It checks each event against src/model.tests, and when
+each helper starts and stops against src/timing.tests.
+
+That no more than `--jobs` helpers run, and only one for each cell, is checked at each start.
