@@ -11,6 +11,11 @@ import ./tracker { Tracker }
 
 const chunk_bytes = 1 << 16
 
+// Nothing else happens while edits are applied, and a chunk of cuts through a large cell can take
+// minutes. So they're applied in turns, with a break after each.
+const turn_time = 10ms
+const break_time = 1ms
+
 pub type Stop = input_failed(system.FsError) | output_lost(io.Error) | cannot_run(Text) | canceled
 
 // What went wrong in a run that reached the end of its input.
@@ -21,6 +26,7 @@ type Follower {
   pool: Helpers,
   input: streams.LineReader,
   has_input_ended: Bool = false,
+  time_since_break: Duration = 0s,  // Only the time spent applying edits counts.
   problems: Problems = Problems {},
 }
 
@@ -136,7 +142,7 @@ fn Follower.print(edit self, lines: Str) {
   tasks.cancel_when_with(
     edit @pool,
     () => io.write_stdout(lines),
-    (edit pool) => while not tasks.is_canceled() { pool.wait() },
+    (edit pool) => pool.serve(),
   ) catch e {
     fail Stop.output_lost(e)
   }
@@ -155,10 +161,23 @@ fn Follower.print_starting_cells(edit self) {
 fn Follower.apply_input(edit self, take chunk: List<u8>) {
   var lines = ""
   while @next_line(edit chunk) {
+    started = Clock.monotonic()
     if @apply_line() is some(event) { lines.add(event.line()) }
+    @time_since_break += Clock.monotonic() - started
+    if @time_since_break >= turn_time {
+      @print(replace(edit lines, ""))
+      @take_break()
+    }
   }
 
   @print(lines)
+}
+
+// Serves the helpers and heeds a signal. Their answers still wait for the rest of the edits.
+fn Follower.take_break(edit self) {
+  @time_since_break = 0s
+  if not @pool.is_idle() { tasks.limit_waits(break_time, () => @pool.serve()) }
+  if not tasks.yield_now() { fail Stop.canceled }
 }
 
 fn Follower.next_line(edit self, edit chunk: List<u8>) -> Bool {

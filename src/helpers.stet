@@ -2,6 +2,7 @@
 import children { Children }
 import cli
 import exec
+import tasks
 import ./cells { CellId }
 
 pub data Options { program: cli.Setting, max_running: Int, time_limit: Duration }
@@ -81,6 +82,11 @@ pub fn Helpers.wait(edit self) {
       :error(_, _) | :writable(_) => {}
     }
   }
+}
+
+// Feeds and reads the helpers until it's canceled.
+pub fn Helpers.serve(edit self) {
+  while not tasks.is_canceled() { @wait() }
 }
 
 fn answer_of(ending: exec.RunResult, take output: List<u8>) -> Answer {

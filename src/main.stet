@@ -8,7 +8,7 @@ import system
 import ./follower
 import ./helpers
 import ./schedule { Policy }
-import ./tables
+import ./tables { Brain }
 import ./tracker { Tracker }
 
 // Applies proofreaders' edits to cells, and publishes the shapes of those that changed.
@@ -35,14 +35,7 @@ fn report(exit_code: u8, message: Str) -> u8 {
   io.report(exit_code, "follower: {system.unquoted_line(message)}")
 }
 
-fn follow(options: Options) -> u8 {
-  brain = tables.load(options.folder.path()) catch e {
-    return match e {
-      tables.BadTable(bad) => report(2, bad.message)
-      io.Error(unreadable) => report(2, "{unreadable}")
-    }
-  }
-
+fn follow(take brain: Brain, options: Options) -> u8 {
   pool = helpers.Options {
     program: options.helper,
     max_running: options.jobs,
@@ -71,9 +64,19 @@ fn follow(options: Options) -> u8 {
 fn main() -> u8 {
   options = cli.read<Options>("follower") catch e { return cli.report(e) }
 
-  // A signal cancels the work, which then needs long enough to stop its helpers.
-  (exit_code, received) =
-    sockets.until_signal([:int, :term, :hup], helpers.grace * 3, () => follow(options))
+  // It's optional so that the closure below can take it without a copy.
+  var brain: Brain? = tables.load(options.folder.path()) catch e {
+    return match e {
+      tables.BadTable(bad) => report(2, bad.message)
+      io.Error(unreadable) => report(2, "{unreadable}")
+    }
+  }
+
+  // From here on a signal cancels the work, which then needs long enough to stop its helpers.
+  (exit_code, received) = sockets.until_signal([:int, :term, :hup], helpers.grace * 3, () => {
+    follow(brain.take() else panic("this runs once"), options)
+  })
+
   if received is some(signal) { Signals.exit_with_signal(signal) }
   exit_code
 }
