@@ -120,6 +120,18 @@ grep -q '"cell":4,"reason":"the helper left a process running"' out
 grep -q '^oops$' err
 eventually is_gone pid
 
+echo "a helper may use Python's multiprocessing, whose tracker exits just after it"
+cat > pooled <<'END'
+#!/usr/bin/env python3
+import multiprocessing, sys
+if __name__ == "__main__":
+    with multiprocessing.get_context("spawn").Pool(2) as pool:
+        print(*pool.map(str.upper, sys.stdin.read().split()))
+END
+chmod +x pooled
+echo 'join a b' | "$PROGRAM" . --helper ./pooled --attempts 1 > out || fail "$(tail -n 1 out)"
+grep -q '"shape":"A B\\n"' out
+
 echo "a backlog is applied before any shape is requested"
 awk 'BEGIN { for (i = 0; i < 100000; i++) print "join a b\ncut a b" }' > backlog
 printf '#!/bin/sh\necho "$1" | tee -a requested\n' > noting
