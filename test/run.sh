@@ -132,6 +132,21 @@ chmod +x pooled
 echo 'join a b' | "$PROGRAM" . --helper ./pooled --attempts 1 > out || fail "$(tail -n 1 out)"
 grep -q '"shape":"A B\\n"' out
 
+# Runs a helper that answers and exits, but leaves the command $1 behind.
+leaving() {
+  printf '#!/bin/sh\ncat\n%s &\necho $! > pid\n' "$1" > leaver
+  chmod +x leaver
+  echo 'join a b' | "$PROGRAM" . --helper ./leaver --attempts 1 > out 2> err
+}
+
+echo "whatever a helper leaves behind may finish soon after it, but doesn't outlive the answer"
+for how in 'sleep' 'setsid sleep' '> /dev/null 2>&1 sleep' '> /dev/null 2>&1 setsid sleep'; do
+  leaving "$how 0.3" || fail "$how 0.3: $(tail -n 1 out)"
+  [ "$(published)" = 4 ] && is_gone pid || fail "$how 0.3: published: $(published)"
+  ! leaving "$how 60" || fail "$how 60: published: $(published)"
+  grep -q 'left a process running' out && is_gone pid || fail "$how 60: $(tail -n 1 out)"
+done
+
 echo "a backlog is applied before any shape is requested"
 awk 'BEGIN { for (i = 0; i < 100000; i++) print "join a b\ncut a b" }' > backlog
 printf '#!/bin/sh\necho "$1" | tee -a requested\n' > noting
