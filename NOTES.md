@@ -32,8 +32,10 @@
 - Edits that are waiting to be read are applied before a shape is requested or published. So
   replaying a log from a file only makes the shapes of the cells that survive it.
 - Shapes are requested in the order that they fall due, and published in the order that they finish.
-- A helper has failed if it prints nothing but whitespace, leaves a process running, or answers after
-  its time is up. Its standard error goes to the follower's.
+- A helper has failed if it prints nothing but whitespace, or answers after its time is up. Its
+  standard error goes to the follower's.
+- Processes that a helper leaves behind have 2 seconds to finish, or they're killed and it has failed.
+  What they print is part of the shape, and their exit codes aren't seen.
 - A contact between two fragments of one cell is in both that cell's `outputs` and its `inputs`.
 - A shape lists its fragments in their table's order, and other cells by identifier.
 - SIGINT, SIGTERM and SIGHUP stop the helpers, and end the run without the shapes that were owed.

@@ -7,7 +7,8 @@ import ./cells { CellId }
 
 pub data Options { program: cli.Setting, max_running: Int, time_limit: Duration }
 
-// How long a helper has to clean up, between SIGTERM and SIGKILL.
+// How long a helper has to clean up, between SIGTERM and SIGKILL. What it started has as long to
+// finish after it exits.
 pub const grace = 2s
 
 pub type Answer =
@@ -46,7 +47,7 @@ pub fn Helpers.start(edit self, cell: CellId, fragments: [Text]) {
     input: :pipe,
     output: :pipe,
     error: :inherit,
-    group: :tree(0s),  // Stopping a script also stops whatever it started.
+    group: :tree(grace),  // Stopping a script also stops whatever it started.
     input_permit: exec.any_input(),
   }
 
