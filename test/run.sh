@@ -163,3 +163,10 @@ code=0
 echo 'join a b' | "$PROGRAM" . --helper ./missing > out 2> err || code=$?
 [ $code = 2 ] || fail "exit code: $code"
 grep -q "can't run ./missing" err
+
+echo "a table may be a link to a file that's kept elsewhere"
+mkdir session
+cp fragments.csv links.csv session
+ln -s ../contacts.csv session/contacts.csv
+echo 'join a b' | "$PROGRAM" session --helper ./noting > out
+grep -q '"outputs":\[{"cell":4,"contacts":1}\]' out
