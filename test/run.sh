@@ -170,3 +170,18 @@ cp fragments.csv links.csv session
 ln -s ../contacts.csv session/contacts.csv
 echo 'join a b' | "$PROGRAM" session --helper ./noting > out
 grep -q '"outputs":\[{"cell":4,"contacts":1}\]' out
+
+echo "the tables mean the same however they're reached"
+echo 'join a b' | "$PROGRAM" . --helper ./noting > expected
+ln -s session shortcut
+for table in fragments.csv links.csv contacts.csv; do
+  for target in "$PWD/$table" "../$table"; do
+    rm session/*
+    cp ./*.csv session
+    ln -sf "$target" "session/$table"
+    for folder in session session/ shortcut "$PWD/session"; do
+      echo 'join a b' | "$PROGRAM" --helper ./noting "$folder" > out || fail "$folder, $target"
+      cmp expected out
+    done
+  done
+done
