@@ -37,6 +37,7 @@ pub fn run(take state: Tracker, options: helpers.Options) -> Problems {
   claim never uses Helpers.cancel except [Follower.apply_line]
   claim never uses Helpers.start except [Follower.work_on_shapes]
   claim never uses Tracker.accept except [Follower.handle_answer]
+  claim never uses Tracker.record_failure except [Follower.handle_answer]
   claim never uses events.Shape.new except [Tracker.accept]
 
   var follower = Follower {
@@ -125,6 +126,12 @@ fn Follower.handle_answer(edit self, cell: CellId, take answer: Answer) {
     Follower.print(lines: Event.shape(shape).line()) called
   }
 
+  // An answer counts once, for its own cell, and as the shape or the failure that it is.
+  claim Tracker.accept.calls.size == Int(old answer is :shape(_))
+  claim Tracker.record_failure.calls.size == Int(old answer is :failed(_))
+  claim before Tracker.accept(_, answered, text) { answered == cell and old answer == :shape(text) }
+  claim before Tracker.record_failure(_, answered, _) { answered == cell }
+
   match take answer {
     :shape(text) => if @state.accept(cell, text) is some(shape) {
       @print(Event.shape(shape).line())
@@ -194,6 +201,11 @@ fn Follower.apply_line(edit self) -> Event? {
   claim before Helpers.cancel(_, cell) {
     last Tracker.apply returned change and change.retired.has(cell)
   }
+
+  // The edit that was parsed is the only one applied, and only the tracker can refuse it.
+  claim after edits.parse(_, _) returned some(parsed) { Tracker.apply(next: parsed) called }
+  claim Tracker.apply.calls.size <= 1
+  claim (result is some(:edited(_))) == (Tracker.apply returned _)
 
   // What's reported is what was done.
   claim if result is some(:edited(edited)) {

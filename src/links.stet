@@ -61,7 +61,7 @@ pub fn Links.cut(edit self, a: Fragment, b: Fragment) -> Bool {
   require a < @neighbors.size, @has(a, b), a != b
   claim result == (@group_of(a) != @group_of(b))
   claim result == not are_connected(@neighbors, a, b)
-  claim adds_link(@neighbors, old @neighbors, a, b)
+  claim adds_link(@neighbors, old @neighbors, a, b) and not @has(a, b)
   claim @groups.members.size == old @groups.members.size + Int(result)
   claim if not result { @groups.group_of == old @groups.group_of }
   claim every fragment, group in old @groups.group_of {
