@@ -7,7 +7,17 @@
   counts recomputed only for changed cells. So an older shape may name a partner that has since been
   retired, and the newer of two partners' shapes has their count.
 - **How far back does ancestry go?** All the way to the starting cells. So it grows with the number
-  of edits in a cell's past.
+  of edits in a cell's past: cutting 10,000 pieces off one cell, one by one, prints 260 MB. The
+  alternative is to give only the parents, since the `edited` events have the rest.
+- **May a restart publish a shape for a cell that the last run retired?** It can, since nothing is
+  saved. If the replayed log stalls for longer than `--settle`, as it may over a network, a cell that's
+  retired further on gets its shape first. The alternative is to be told which line to catch up to.
+- **Should shapes be published while edits never pause?** They aren't, since an edit that's waiting may
+  retire any cell. So input that comes faster than it can be applied holds up every shape.
+- **How large may a shape be?** There's no limit, and it's held in memory. A helper that prints in an
+  endless loop took 3 GB in 2 seconds, so it can end the run. The alternative is an option to fail it.
+- **Does an attempt count if the system had no room to start the helper?** Yes. So a `--jobs` that's too
+  high for the limit on open files gets shapes reported as failed. The alternative is to wait for room.
 
 ## Rules that must always hold
 1. Every fragment belongs to exactly one current cell, with just those that a path connects it to.
@@ -19,6 +29,7 @@
 7. Every changed cell that survives is published once, or else reported as failed.
 8. A shape has just its cell's fragments and ancestry, and counts each contact for the cell at its far
    end.
+9. However many edits are waiting, helpers are still fed, read and stopped, and a signal is heeded.
 
 ## Other rules
 - The starting cells get no shapes. They're numbered from 1, in the order of their first fragments.

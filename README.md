@@ -22,7 +22,8 @@ To follow a log that's still growing, pipe in `tail -n +1 -F LOG`. Nothing is sa
 give it the log from the top, and it arrives at the same identifiers and makes their shapes again.
 
 ## What it reads
-The folder has three CSV tables, each with a header. Other columns are ignored.
+The folder has three CSV tables, or links to them. Each is UTF-8, and has a header that names no column
+twice. Other columns are ignored.
 
 | Table | Columns | A row is |
 |-|-|-|
@@ -36,7 +37,8 @@ waiting to settle, and the program exits.
 
 A helper is run as `PROGRAM CELL`, with the cell's fragments on its standard input, one on each line.
 It prints the shape as UTF-8 text and exits with 0. If its cell vanishes, it gets SIGTERM, and
-SIGKILL within 2 seconds.
+SIGKILL within 2 seconds. But it's killed at once if part of its input is still to be sent, so a helper
+that has to clean up should read all of that first.
 
 | Option | Default | Sets |
 |-|-|-|
@@ -74,7 +76,8 @@ so they don't rule out a crash or a hang.
 
 **Shapes**
 - A helper's answer becomes a shape only if its cell is current and still owed one. That shape is
-  sent to be printed before any further edit is applied.
+  sent to be printed before any further edit is applied. An edit that hasn't been read yet can still
+  retire it afterward.
 - It lists just its cell's fragments, parents and ancestors, each once and in order.
 - Its `outputs` and `inputs` give, for each current cell, the number of the table's rows in that
   direction. They leave out only the cells that have none.
@@ -95,7 +98,8 @@ an answer that it was handed. They end at a call to print a line, or to start or
 these are only tested, on a simulated machine, against plain models and with real processes:
 - Reading the options, the tables and the edits, and how the starting cells are numbered.
 - The JSON, the writing of it, and that nothing else is printed.
-- That the event loop wakes in time, passes on the right time, and applies waiting edits first.
+- That the event loop wakes in time, passes on the right time, applies waiting edits first, and still
+  serves its helpers while it's busy.
 - Running a helper, matching its output to its cell, time limits, and that a canceled one really stops.
 - That every cell that's owed a shape does end up published or reported as failed.
 - Signals and exit codes.
