@@ -112,6 +112,9 @@ fn Follower.work_on_shapes(edit self) {
       and (old @state.brain).names_cell(fragments, cell)
   }
 
+  // No shape is longer than the limit.
+  claim before Tracker.accept(_, _, text) { text.size <= old @pool.options.max_shape_bytes }
+
   if @pool.take_answer() is some((cell, answer)) {
     @handle_answer(cell, answer)
   } else if @pool.has_room() and @state.start_next(Clock.monotonic()) is some(cell) {

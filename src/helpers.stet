@@ -5,7 +5,12 @@ import exec
 import tasks
 import ./cells { CellId }
 
-pub data Options { program: cli.Setting, max_running: Int, time_limit: Duration }
+pub data Options {
+  program: cli.Setting,
+  max_running: Int,
+  time_limit: Duration,
+  max_shape_bytes: Int where it >= 1,
+}
 
 // How long a helper has to clean up, between SIGTERM and SIGKILL. What it started has as long to
 // finish after it exits.
@@ -16,13 +21,21 @@ pub type Answer =
   | failed(Text)
   | cannot_run(Text)  // No other cell would fare better.
 
+pub spec fn Answer.fits(self, max_bytes: Int) -> Bool {
+  if self is :shape(text) { text.size <= max_bytes } else { true }
+}
+
 pub type Helpers {
-  options: Options,
+  pub readonly options: Options,
   processes: Children<CellId>,
   // What each process has printed so far. One that's being stopped is here until it has exited.
   outputs: Map<CellId, List<u8>> = Map(),
   answers: Deque<(CellId, Answer)> = Deque(),
 }
+  // Nothing beyond the limit is kept, whatever a helper prints.
+  claim every _, output in @outputs { output.size <= @options.max_shape_bytes }
+  claim every (_, answer) in @answers { answer.fits(@options.max_shape_bytes) }
+  claim every method { identical(@options, old @options) }
 
 pub fn Helpers.new(options: Options) -> Helpers {
   // A process's whole input goes in one send, which needs no room in a queue.

@@ -20,6 +20,8 @@ data Options {
   timeout: Timeout?,         // how long a helper may take, if there's to be a limit
   attempts: AtLeastOne = 3,  // how many times to try each shape
   retry_delay: Delay = 5s,   // how long to wait after a helper fails
+
+  max_shape_bytes: AtLeastOne = 268_435_456,  // how many bytes a helper may print
 }
 
 Options is cli.Cli {
@@ -40,6 +42,7 @@ fn follow(take brain: Brain, options: Options) -> u8 {
     program: options.helper,
     max_running: options.jobs,
     time_limit: options.timeout else forever,
+    max_shape_bytes: options.max_shape_bytes,
   }
 
   policy = Policy {

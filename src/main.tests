@@ -1,5 +1,5 @@
 // These tests run the real main on a simulated machine, with simulated helpers.
-import exec { Script }
+import exec { Script, ScriptStep }
 import json
 import sim
 import sockets
@@ -87,7 +87,16 @@ test "a table that's missing or wrong stops the run" {
 }
 
 test "an option that's out of range stops the run" {
-  wrong = each("--jobs 0", "--attempts 0", "--timeout 0s", "--settle soon")
+  wrong = each(
+    "--jobs 0",
+    "--attempts 0",
+    "--timeout 0s",
+    "--settle soon",
+    "--max-shape-bytes 0",
+    "--max-shape-bytes -1",
+    "--max-shape-bytes 1.5",
+    "--max-shape-bytes 1k",
+  )
   with_brain(() => {
     run = run_command("{usual} {wrong}", input: "cut d e\n")
     expect run.exit_code == 2 and run.stdout == "" and run.stderr.contains(wrong.cut(' ').0)
@@ -255,6 +264,46 @@ test "a reader that goes away stops the run and its helpers" {
   })
 }
 
+type Spare = Int where -8 <= it <= 2
+
+// Each of these takes more bytes in JSON, or in UTF-8, than it has characters.
+table Scrap | text: Str {
+  quote     | "\""
+  line      | "a\n"
+  accent    | "é"
+  control   | "\u{1}\u{1}\u{1}"
+}
+
+test "a shape is all that its helper printed, unless that's more bytes than the limit" (
+  first: Scrap,
+  rest: List<(Scrap, Bool)>,
+  spare: Spare,
+  is_broken: Bool,
+  ignores_signals: Bool,
+) {
+  var printed = copy first.text, steps: List<ScriptStep> = [:read_to_end, :stdout(first.text)]
+  for (scrap, is_after_pause) in rest {
+    if is_after_pause { steps.push(:sleep(100ms)) }
+    steps.push(:stdout(scrap.text))
+    printed.add(scrap.text)
+  }
+
+  limit = max(printed.size + spare, 1)
+  with_brain(() => {
+    Exec.register("mesh", Script { steps, code: Int(is_broken), ignores_signals })
+    run = run_command("{usual} --max-shape-bytes {limit} --attempts 2", input: "join a d\n")
+    [.., :edited(_), outcome] = events_in(run.stdout) else panic("expected one outcome")
+    if printed.size <= limit and not is_broken {
+      expect outcome is :shape(shape) and shape.shape == printed
+      expect run.exit_code == 0 and requests() == "4"
+    } else {
+      reason = if printed.size > limit { "printed too much" } else { "exited with code 1" }
+      expect outcome is :failed(failed) and failed.reason == "the helper {reason}"
+      expect run.exit_code == 1 and requests() == "4 4"
+    }
+  })
+}
+
 // The pauses add up to times just before, at and after a cell's settling and its helper's end.
 table Pause | time: Duration {
   no_pause  | 0s
@@ -281,10 +330,17 @@ table Work  | time: Duration {
 // What a helper does when it's told to stop.
 type Reaction = exits | answers_anyway | carries_on
 
-data Plan { work: Work, is_broken: Bool = false, when_stopped: Reaction = :exits }
+data Plan {
+  work: Work,
+  is_broken: Bool = false,
+  // It prints too much once its work is done, and again when it's told to stop.
+  is_runaway: Bool = false,
+  when_stopped: Reaction = :exits,
+}
+
 type Plans = List<Plan> where it.size > 0
 
-type Note = is_alive | was_told_to_stop | has_answered
+type Note = is_alive | printed_too_much | was_told_to_stop | has_answered
 
 // The helpers follow the plans in turn, and note what happens to them.
 port Workshop {
@@ -311,6 +367,7 @@ Diary is Workshop {
     @runs[run].ended = @now()
     match what {
       :is_alive => {}
+      :printed_too_much => @runs[run].printed_too_much = @now()
       :was_told_to_stop => @runs[run].told_to_stop = @now()
       :has_answered => @runs[run].has_answered = true
     }
@@ -319,14 +376,29 @@ Diary is Workshop {
 
 with Workshop = Diary {}
 
+const max_shape_bytes = 100
+
+fn print_too_much() {
+  io.write_stdout("x".repeat(max_shape_bytes + 1)) catch _ {}
+}
+
 fn planned_helper() -> u8 {
   cell = Size.of(Env.args()[0].to_int() else return 1) else return 1
   input = io.read_stdin() catch _ { return 1 }
   fragments = input.utf8_lossy().lines().map(line => copy line)
   (run, plan) = Workshop.begin(cell, fragments)
-  (_, signal) = sockets.until_signal([:term], 1h, () => pass(plan.work.time))
+  (_, signal) = sockets.until_signal([:term], 1h, () => {
+    pass(plan.work.time)
+    if plan.is_runaway and not tasks.is_canceled() {
+      Workshop.note(run, :printed_too_much)
+      print_too_much()
+      pass(1m)
+    }
+  })
+
   if signal is not none {
     Workshop.note(run, :was_told_to_stop)
+    if plan.is_runaway { print_too_much() }
     match plan.when_stopped {
       :exits => return 143
       :answers_anyway => pass(1s)
@@ -341,7 +413,7 @@ fn planned_helper() -> u8 {
   Workshop.note(run, :is_alive)
   Console.print("{cell}: {fragments.join(" ")}")
   if plan.is_broken { return 1 }
-  Workshop.note(run, :has_answered)
+  if not plan.is_runaway { Workshop.note(run, :has_answered) }
   0
 }
 
@@ -356,6 +428,7 @@ fn check_run(steps: [Step], plans: Plans) -> List<Run> {
       process = start_command(
         "{usual} --jobs {timing.jobs} --settle {timing.settle}"
           + " --attempts {timing.attempts} --retry-delay {timing.retry_delay}"
+          + " --max-shape-bytes {max_shape_bytes}"
       )
 
       for step in steps {
@@ -398,6 +471,52 @@ test "a retired cell's helper is told to stop at once, and its answer isn't publ
   expect runs.map(run => (run.cell, run.started)) == [(4, 5s), (5, 15s)]
   expect runs[0].told_to_stop == 10s and runs[0].has_answered == (when_stopped is :answers_anyway)
   expect runs[0].ended == 10s + 1s * Int(when_stopped)
+}
+
+test "a helper that prints too much is stopped like a retired cell's, and is tried again" {
+  when_stopped = each(Reaction.all)
+  runs = check_run(
+    [Step { verb: :join, a: 0, b: 3, then: :settle }],
+    [Plan { work: :quick, is_runaway: true, when_stopped }, Plan { work: :quick }],
+  )
+
+  expect runs.size == 2 and runs[1].has_answered
+  expect runs[0].told_to_stop == 10s and runs[0].ended == 10s + 1s * Int(when_stopped)
+}
+
+test "a helper that has two reasons to be stopped gets one SIGTERM, and no more time" {
+  // It prints too much at 5 s, and its time runs out a second before or after that.
+  timeout = each(4s, 6s)
+  with_brain(() => {
+    steps: List<ScriptStep> = [:read_to_end, :sleep(5s), :stdout("too much"), :sleep(1h)]
+    Exec.register("mesh", Script { steps, ignores_signals: true })
+    process = start_command(
+      "{usual} --timeout {timeout} --max-shape-bytes 7 --attempts 1",
+      piped_input: "join a d\n",
+    )
+
+    expect process.wait_for_exit(min(timeout, 5s) + 2100ms) == 1
+    expect Exec.signals.count(signal => signal == :term) == 1
+    expect process.stdout().ends_with(`"cell":4,"reason":"the helper printed too much"}` + "\n")
+  })
+}
+
+test "a runaway whose cell vanishes gets no event, one SIGTERM, and no more time" {
+  // It prints too much at 5 s, and its cell vanishes a second before or after that.
+  vanishes = each(4s, 6s)
+  with_brain(() => {
+    steps: List<ScriptStep> = [:read_to_end, :sleep(5s), :stdout("too much"), :sleep(1h)]
+    Exec.register("mesh", Script { steps, ignores_signals: true }, ["4"])
+    Exec.register("mesh", Script { steps: [:read_to_end, :stdout("mesh")] }, ["5"])
+    process = start_command("{usual} --jobs 1 --settle 0s --max-shape-bytes 7 --attempts 1")
+    process.type_text("join a d\n")
+    pass(vanishes)
+    process.type_text("join a f\n")
+    process.close_input()
+    expect process.wait_for_exit(min(vanishes, 5s) + 2100ms - vanishes) == 0
+    expect Exec.signals.count(signal => signal == :term) == 1
+    expect shapes_in(process.stdout()) == ["mesh"] and not process.stdout().contains("failed")
+  })
 }
 
 test "what a helper answers after its time is up isn't published" {

@@ -19,6 +19,7 @@ pub data Run {
   cell: Size,
   fragments: List<Text>,
   started: Duration,
+  printed_too_much: Duration? = none,
   told_to_stop: Duration? = none,
   ended: Duration,
   has_answered: Bool = false,
@@ -67,12 +68,13 @@ fn History.check_request(self, cell: Cell, run: Run, earlier: [Run]) {
   expect @model.cells.all(other => (@waiting_until(other, run.started) else forever) >= due)
 }
 
-// A helper is stopped as soon as its cell vanishes, and for no other reason.
+// A helper is stopped as soon as its cell vanishes or it prints too much, and for no other reason.
 fn check_stop(cell: Cell, run: Run) {
+  due = min(cell.retired_at, run.printed_too_much else forever)
   if run.told_to_stop is some(told) {
-    expect told == cell.retired_at and run.ended <= told + grace
+    expect told == due and run.ended <= told + grace
   } else {
-    expect run.ended <= cell.retired_at
+    expect run.ended <= due
   }
 }
 

@@ -50,3 +50,66 @@ write("contacts.csv", "pre,post\n")
 
 print("a helper that prints without end fails, and the other cells get their shapes")
 check_others_survive("yes", "--retry-delay 0s")
+
+for runaway in [
+    "cat /dev/zero",
+    "trap '' TERM; yes",
+    "trap 'exit 0' TERM; yes & wait",
+    "trap '' TERM; yes & exit 0",
+    "setsid yes & exit 0",
+    "setsid yes & wait",
+    "head -c 1001 /dev/zero | tr '\\0' a",
+]:
+    print(f"nothing beyond the limit is kept from: {runaway}")
+    check_others_survive(runaway, "--max-shape-bytes 1000 --attempts 1", max_memory=64 * MIB)
+
+print("nor from a helper that only starts printing once it's being stopped")
+check_others_survive(
+    "trap yes TERM; sleep 60 & wait",
+    "--max-shape-bytes 1000 --attempts 1 --timeout 6s",
+    max_memory=64 * MIB,
+)
+
+print("by default, a shape may have 268435456 bytes and no more")
+for size, ending in [(268435456, f'"shape":"{"a" * 268435456}"}}\n'), (268435457, 'too much"}\n')]:
+    write("helper", f"#!/bin/sh\nhead -c {size} /dev/zero | tr '\\0' a\n")
+    code, output = follow("--helper ./helper --attempts 1", "join a b\n")
+    assert code == size - 268435456 and output.endswith(ending), (code, output[-100:])
+
+print("the limit holds for `yes`, `seq` and `false`, as they come")
+write("fragments.csv", "fragment\na\nb\nc\nd\n")
+write("links.csv", "a,b\na,b\nb,c\n")
+write("contacts.csv", "pre,post\na,b\nc,d\nd,a\n")
+START = (
+    '{"event":"start","cell":1,"fragments":["a","b","c"]}\n'
+    '{"event":"start","cell":2,"fragments":["d"]}\n'
+)
+EDITED = {
+    "join c d\n": '{"event":"edited","line":1,"retired":[1,2],"created":[3]}\n',
+    "cut a b\n": '{"event":"edited","line":1,"retired":[1],"created":[3,4]}\n',
+}
+SHAPE_3 = (
+    '{"event":"shape","cell":3,"fragments":["a"],"parents":[1],"ancestors":[1],"outputs":'
+    '[{"cell":4,"contacts":1}],"inputs":[{"cell":2,"contacts":1}],"shape":"1\\n2\\n3\\n"}\n'
+)
+SHAPE_4 = (
+    '{"event":"shape","cell":4,"fragments":["b","c"],"parents":[1],"ancestors":[1],"outputs":'
+    '[{"cell":2,"contacts":1}],"inputs":[{"cell":3,"contacts":1}],"shape":"1\\n2\\n3\\n4\\n"}\n'
+)
+
+
+def failed(cell, reason="printed too much"):
+    return f'{{"event":"failed","cell":{cell},"reason":"the helper {reason}"}}\n'
+
+
+for helper, edit, code, outcomes in [
+    ("yes --attempts 1", "join c d\n", 1, failed(3)),
+    ("yes --jobs 1 --max-shape-bytes 1000 --attempts 2 --retry-delay 0s", "cut a b\n", 1,
+     failed(3) + failed(4)),
+    ("seq --jobs 1 --max-shape-bytes 6 --attempts 1", "cut a b\n", 1, SHAPE_3 + failed(4)),
+    ("seq --jobs 1 --max-shape-bytes 5 --attempts 1", "join c d\n", 1, failed(3)),
+    ("seq --jobs 1 --max-shape-bytes 8", "cut a b\n", 0, SHAPE_3 + SHAPE_4),
+    ("false --max-shape-bytes 1 --attempts 1", "join c d\n", 1, failed(3, "exited with code 1")),
+]:
+    result = follow(f"--helper {helper}", edit)
+    assert result == (code, START + EDITED[edit] + outcomes), (helper, result)
