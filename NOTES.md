@@ -14,8 +14,6 @@
   retired further on gets its shape first. The alternative is to be told which line to catch up to.
 - **Should shapes be published while edits never pause?** They aren't, since an edit that's waiting may
   retire any cell. So input that comes faster than it can be applied holds up every shape.
-- **How large may a shape be?** There's no limit, and it's held in memory. A helper that prints in an
-  endless loop took 3 GB in 2 seconds, so it can end the run. The alternative is an option to fail it.
 - **Does an attempt count if the system had no room to start the helper?** Yes. So a `--jobs` that's too
   high for the limit on open files gets shapes reported as failed. The alternative is to wait for room.
 
@@ -30,6 +28,9 @@
 8. A shape has just its cell's fragments and ancestry, and counts each contact for the cell at its far
    end.
 9. However many edits are waiting, helpers are still fed, read and stopped, and a signal is heeded.
+10. No shape is longer than `--max-shape-bytes`, and none is ever cut short to fit it.
+11. However much one helper prints, the follower goes on, and other cells get their shapes. Nothing
+    beyond the limit is kept, even from a helper that's being stopped.
 
 ## Other rules
 - The starting cells get no shapes. They're numbered from 1, in the order of their first fragments.
@@ -45,6 +46,8 @@
 - Shapes are requested in the order that they fall due, and published in the order that they finish.
 - A helper has failed if it prints nothing but whitespace, or answers after its time is up. Its
   standard error goes to the follower's.
+- If a helper both prints too much and runs out of time, in either order, the reason is that it printed
+  too much. Its 2 seconds to stop count from the first cause.
 - Processes that a helper leaves behind have 2 seconds to finish, or they're killed and it has failed.
   What they print is part of the shape, and their exit codes aren't seen.
 - A contact between two fragments of one cell is in both that cell's `outputs` and its `inputs`.

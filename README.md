@@ -36,9 +36,9 @@ and those that begin with `#` are skipped. When the input ends, the remaining sh
 waiting to settle, and the program exits.
 
 A helper is run as `PROGRAM CELL`, with the cell's fragments on its standard input, one on each line.
-It prints the shape as UTF-8 text and exits with 0. If its cell vanishes, it gets SIGTERM, and
-SIGKILL within 2 seconds. But it's killed at once if part of its input is still to be sent, so a helper
-that has to clean up should read all of that first.
+It prints the shape as UTF-8 text and exits with 0. If its cell vanishes or it prints too much, it gets
+SIGTERM, and SIGKILL within 2 seconds. But it's killed at once if part of its input is still to be sent,
+so a helper that has to clean up should read all of that first.
 
 | Option | Default | Sets |
 |-|-|-|
@@ -47,6 +47,10 @@ that has to clean up should read all of that first.
 | `--timeout TIME` | none | how long a helper may take |
 | `--attempts N` | 3 | how many times to try each shape |
 | `--retry-delay TIME` | 5s | how long to wait after a helper fails |
+| `--max-shape-bytes N` | 268435456 | how many bytes a helper may print in one attempt, before any JSON escaping |
+
+An attempt that prints more than that has failed, however its helper ends, with the reason
+`the helper printed too much`. It's retried like any other.
 
 ## What it prints
 Besides the events above, `refused` has the `line` and `reason` of an edit that couldn't be applied,
@@ -57,7 +61,9 @@ at that point in the output.
 It exits with 0 if all went well, 1 if an edit was refused or a shape failed, 2 if the options, tables,
 input or helper can't be used, and 3 if output was lost.
 
-Two million fragments with five million contacts load in about 8 seconds, and take 1.3 GB.
+Two million fragments with five million contacts load in about 8 seconds, and take 1.3 GB. Each helper's
+output takes up to `--max-shape-bytes` more, and the shape that's being printed also needs room for its
+JSON. At the default limit, that shape took 0.6 GB as short lines, and 1.8 GB as control characters.
 
 ## What's proved and what's tested
 These are proved for any fragments, links, contacts and edits. The proofs are about calls that return,
@@ -78,6 +84,7 @@ so they don't rule out a crash or a hang.
 - A helper's answer becomes a shape only if its cell is current and still owed one. That shape is
   sent to be printed before any further edit is applied. An edit that hasn't been read yet can still
   retire it afterward.
+- It's no longer than `--max-shape-bytes`, and no more than that is kept of any helper's output.
 - It lists just its cell's fragments, parents and ancestors, each once and in order.
 - Its `outputs` and `inputs` give, for each current cell, the number of the table's rows in that
   direction. They leave out only the cells that have none.
@@ -101,11 +108,13 @@ these are only tested, on a simulated machine, against plain models and with rea
 - That the event loop wakes in time, passes on the right time, applies waiting edits first, and still
   serves its helpers while it's busy.
 - Running a helper, matching its output to its cell, time limits, and that a canceled one really stops.
+- That a shape is all that its helper printed, that one that prints too much is stopped, and how much
+  memory that takes.
 - That every cell that's owed a shape does end up published or reported as failed.
 - Signals and exit codes.
 
 The widest of those tests draws edits, including refused ones, along with helpers that are slow, fail,
-answer after they're told to stop or never stop. It checks each event against src/model.tests, and when
-each helper starts and stops against src/timing.tests.
+print too much, answer after they're told to stop or never stop. It checks each event against
+src/model.tests, and when each helper starts and stops against src/timing.tests.
 
 That no more than `--jobs` helpers run, and only one for each cell, is checked at each start.

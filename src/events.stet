@@ -99,4 +99,10 @@ fn connections(cell: CellId, ends: Ends, brain: Brain) -> List<Connection> {
   counts.keys().sorted().map(partner => Connection { cell: partner, contacts: counts[partner] })
 }
 
-pub fn Event.line(self) -> Text { json.encode(self) + "\n" }
+// A shape's JSON may be six times its size, so it mustn't be copied to add the line ending.
+pub fn Event.line(self) -> Text {
+  var line = ""
+  json.encode_to(self, edit line)
+  line.push('\n')
+  line
+}

@@ -25,15 +25,20 @@ pub spec fn Answer.fits(self, max_bytes: Int) -> Bool {
   if self is :shape(text) { text.size <= max_bytes } else { true }
 }
 
+// What a helper has printed so far. Part of a shape is of no use, so it's all kept or none is.
+type Output = whole(List<u8>) | too_much
+
 pub type Helpers {
   pub readonly options: Options,
   processes: Children<CellId>,
   // What each process has printed so far. One that's being stopped is here until it has exited.
-  outputs: Map<CellId, List<u8>> = Map(),
+  outputs: Map<CellId, Output> = Map(),
   answers: Deque<(CellId, Answer)> = Deque(),
 }
   // Nothing beyond the limit is kept, whatever a helper prints.
-  claim every _, output in @outputs { output.size <= @options.max_shape_bytes }
+  claim every _, output in @outputs {
+    if output is :whole(bytes) { bytes.size <= @options.max_shape_bytes }
+  }
   claim every (_, answer) in @answers { answer.fits(@options.max_shape_bytes) }
   claim every method { identical(@options, old @options) }
 
@@ -69,7 +74,7 @@ pub fn Helpers.start(edit self, cell: CellId, fragments: [Text]) {
     panic("a cell has one helper at a time")
   }
 
-  @outputs[cell] = []
+  @outputs[cell] = :whole([])
 
   // A send is only refused if the process didn't start, which `wait` then reports.
   _ = @processes.send(cell, fragments.join("\n") + "\n")
@@ -88,7 +93,7 @@ pub fn Helpers.wait(edit self) {
   @processes.wait()
   while @processes.next() is some(event) {
     match event {
-      :output(cell, bytes) => @outputs[cell].extend(bytes)
+      :output(cell, bytes) => @collect(cell, bytes)
       :exited(cell, ending) => {
         output = @outputs.swap_remove(cell) else panic("every process has an entry")
         @answers.push_back((cell, answer_of(ending, output)))
@@ -98,15 +103,35 @@ pub fn Helpers.wait(edit self) {
   }
 }
 
+// A helper that has printed too much is still read, so that it can clean up without blocking.
+fn Helpers.collect(edit self, cell: CellId, bytes: [u8]) {
+  // Exactly the limit is allowed, and nothing is cut short to fit it.
+  claim match (old @outputs)[cell] {
+    :whole(earlier) if earlier.size + bytes.size <= @options.max_shape_bytes =>
+      @outputs[cell] is :whole(later) and later == earlier + bytes
+    else => @outputs[cell] is :too_much
+  }
+
+  :whole(kept) = edit @outputs[cell] else return
+  if kept.size + bytes.size <= @options.max_shape_bytes {
+    kept.extend(bytes)
+  } else {
+    @outputs[cell] = :too_much
+    @processes.stop(cell)
+  }
+}
+
 // Feeds and reads the helpers until it's canceled.
 pub fn Helpers.serve(edit self) {
   while not tasks.is_canceled() { @wait() }
 }
 
-fn answer_of(ending: exec.RunResult, take output: List<u8>) -> Answer {
+fn answer_of(ending: exec.RunResult, take printed: Output) -> Answer {
   // What a helper printed before it failed may be part of a shape.
   claim if result is :shape(_) { ending.status == :exited(0) and ending.complete }
+  claim if result is :shape(text) { old printed is :whole(bytes) and text.bytes == bytes }
 
+  :whole(output) = take printed else return :failed("the helper printed too much")
   match ending.status {
     :exited(0) if not ending.complete => :failed("the helper left a process running")
     :exited(0) if output.trim().is_empty() => :failed("the helper printed nothing")

@@ -378,6 +378,11 @@ with Workshop = Diary {}
 
 const max_shape_bytes = 100
 
+// A runaway prints this long after its work. So killing it never holds up an edit, which
+// timing.tests takes to be applied at once: the pauses between edits drift from whole seconds by 20
+// ms at most.
+const runaway_delay = 23ms
+
 fn print_too_much() {
   io.write_stdout("x".repeat(max_shape_bytes + 1)) catch _ {}
 }
@@ -389,7 +394,7 @@ fn planned_helper() -> u8 {
   (run, plan) = Workshop.begin(cell, fragments)
   (_, signal) = sockets.until_signal([:term], 1h, () => {
     pass(plan.work.time)
-    if plan.is_runaway and not tasks.is_canceled() {
+    if plan.is_runaway and tasks.sleep(runaway_delay) is :woke {
       Workshop.note(run, :printed_too_much)
       print_too_much()
       pass(1m)
@@ -481,7 +486,8 @@ test "a helper that prints too much is stopped like a retired cell's, and is tri
   )
 
   expect runs.size == 2 and runs[1].has_answered
-  expect runs[0].told_to_stop == 10s and runs[0].ended == 10s + 1s * Int(when_stopped)
+  told = 10s + runaway_delay
+  expect runs[0].told_to_stop == told and runs[0].ended == told + 1s * Int(when_stopped)
 }
 
 test "a helper that has two reasons to be stopped gets one SIGTERM, and no more time" {
@@ -502,8 +508,8 @@ test "a helper that has two reasons to be stopped gets one SIGTERM, and no more 
 }
 
 test "a runaway whose cell vanishes gets no event, one SIGTERM, and no more time" {
-  // It prints too much at 5 s, and its cell vanishes a second before or after that.
-  vanishes = each(4s, 6s)
+  // It prints too much at 5 s, and its cell vanishes then, or a second before or after.
+  vanishes = each(4s, 5s, 6s)
   with_brain(() => {
     steps: List<ScriptStep> = [:read_to_end, :sleep(5s), :stdout("too much"), :sleep(1h)]
     Exec.register("mesh", Script { steps, ignores_signals: true }, ["4"])

@@ -69,10 +69,11 @@ fn History.check_request(self, cell: Cell, run: Run, earlier: [Run]) {
 }
 
 // A helper is stopped as soon as its cell vanishes or it prints too much, and for no other reason.
-fn check_stop(cell: Cell, run: Run) {
+fn History.check_stop(self, cell: Cell, run: Run) {
   due = min(cell.retired_at, run.printed_too_much else forever)
+  noticed = min(cell.retired_at, run.printed_too_much.map(time => @noticed_by(time)) else forever)
   if run.told_to_stop is some(told) {
-    expect told == due and run.ended <= told + grace
+    expect due <= told <= noticed and run.ended <= told + grace
   } else {
     expect run.ended <= due
   }
@@ -111,7 +112,7 @@ pub fn History.check(self, printed: [Event]) {
     tried = @runs_of(cell)
     for at, run in tried {
       @check_request(cell, run, tried[..at])
-      check_stop(cell, run)
+      @check_stop(cell, run)
     }
 
     @check_outcome(cell, printed)

@@ -76,6 +76,11 @@ for size, ending in [(268435456, f'"shape":"{"a" * 268435456}"}}\n'), (268435457
     code, output = follow("--helper ./helper --attempts 1", "join a b\n")
     assert code == size - 268435456 and output.endswith(ending), (code, output[-100:])
 
+print("a shape's JSON is only held once, however much escaping it needs")
+write("helper", f"#!/bin/sh\nhead -c {32 * MIB} /dev/zero\n")
+code, output = follow("--helper ./helper", "join a b\n", max_memory=32 * MIB * 9)
+assert code == 0 and output.endswith('"shape":"' + "\\u0000" * 32 * MIB + '"}\n')
+
 print("the limit holds for `yes`, `seq` and `false`, as they come")
 write("fragments.csv", "fragment\na\nb\nc\nd\n")
 write("links.csv", "a,b\na,b\nb,c\n")
