@@ -61,6 +61,11 @@ pub fn Helpers.take_answer(edit self) -> (CellId, Answer)? { @answers.pop_front(
 pub fn Helpers.start(edit self, cell: CellId, fragments: [Text]) {
   require @has_room()
 
+  // While another helper is running, a shortage of open files leaves nothing to be answered for.
+  claim if exec.start returned :failed(:too_many) and not (old @outputs).is_empty() {
+    identical(@outputs, old @outputs) and identical(@answers, old @answers)
+  }
+
   how = exec.Start {
     input: :pipe,
     output: :pipe,

@@ -8,9 +8,11 @@ import unix { SignalKind }
 import server/scenarios { CommandResult, HostProcess, run_command, start_command, write_file }
 import ./events
 import ./model { Model, names }
+import ./scarce_files { ScarceFiles, StartLog, Starts }
 import ./timing { History, Run }
 
 with scenarios
+with Starts = StartLog {}
 
 // The helper takes 10 s, and its shape is the cell's identifier and fragments, as in "4: a b".
 fn mesh() -> u8 {
@@ -21,7 +23,7 @@ fn mesh() -> u8 {
 }
 
 // Cell 1 is the ring a-b-c, cell 2 is d-e, and cell 3 is f.
-fn with_helper(helper: concurrent fn() -> u8, scene: fn()) {
+fn with_programs(follower: concurrent fn() -> u8, helper: concurrent fn() -> u8, scene: fn()) {
   files: [(Str, [u8])] = [
     ("brain/fragments.csv", "fragment\na\nb\nc\nd\ne\nf\n"),
     ("brain/links.csv", "a,b\na,b\nb,c\nc,a\nd,e\n"),
@@ -29,7 +31,16 @@ fn with_helper(helper: concurrent fn() -> u8, scene: fn()) {
   ]
 
   sim.set_max_delay(0ms)
-  scenarios.run(main, autostart: false, files: files, other_programs: _ => helper(), scene)
+  scenarios.run(follower, autostart: false, files: files, other_programs: _ => helper(), scene)
+}
+
+fn with_helper(helper: concurrent fn() -> u8, scene: fn()) { with_programs(main, helper, scene) }
+
+// The follower only has the open files for `room` helpers at once.
+fn with_room(room: Int, helper: concurrent fn() -> u8, scene: fn()) {
+  with_programs(() => {
+    with Exec = ScarceFiles { room } { main() }
+  }, helper, scene)
 }
 
 fn with_brain(scene: fn()) { with_helper(() => mesh(), scene) }
@@ -264,6 +275,59 @@ test "a reader that goes away stops the run and its helpers" {
   })
 }
 
+const fewer_helpers =
+  "follower: too many files are open, so fewer helpers are running than --jobs allows\n"
+
+test "a cell that finds no room keeps its place, and starts as soon as a helper has ended" {
+  with_room(
+    1,
+    () => mesh(),
+    () => {
+      process =
+        start_command("{usual} --attempts 1 --retry-delay 1h", piped_input: "cut d e\njoin a f\n")
+      expect process.wait_for_exit(30_001ms) == 0 and process.stderr() == fewer_helpers
+      expect shapes_in(process.stdout()) == ["4: d", "5: e", "6: a b c f"] and Starts.refused == 2
+    },
+  )
+}
+
+test "an edit retires a cell that's waiting for room, or restarts its wait to settle" {
+  (line, next) = each(("cut a f", "7"), ("cut a b", "6"))
+  with_room(
+    1,
+    () => mesh(),
+    () => {
+      process = start_command(usual)
+      process.type_text("cut d e\njoin a f\n")
+
+      // Cells 4 and 5 run from 5 s to 25 s, and cell 6 is refused at 15 s.
+      pass(22s)
+      process.type_text("{line}\n")
+      pass(4999ms)
+      expect requests() == "4 5" and Starts.refused == 2
+      pass(2ms)
+      expect requests() == "4 5 {next}" and finish(process) == 0
+    },
+  )
+}
+
+test "with no other helper to wait for, a shortage of open files is a failed attempt" {
+  with_room(
+    0,
+    () => mesh(),
+    () => {
+      process = start_command("{usual} --attempts 2", piped_input: "cut d e\n")
+      pass(4999ms)
+      expect Starts.refused == 2
+      expect process.wait_for_exit(2ms) == 1 and Starts.refused == 4
+      reason = "the helper didn't start: too many files are open"
+      expect events_in(process.stdout()).last_items(2)
+        == [:failed(events.Failed { cell: 4, reason }), :failed(events.Failed { cell: 5, reason })]
+      expect process.stderr() == "follower: edits refused: 0, shapes failed: 2\n"
+    },
+  )
+}
+
 type Spare = Int where -8 <= it <= 2
 
 // Each of these takes more bytes in JSON, or in UTF-8, than it has characters.
@@ -422,16 +486,24 @@ fn planned_helper() -> u8 {
   0
 }
 
+// How many helpers --jobs allows, and how many there are enough open files for.
+table Room | jobs: Int | files: Int {
+  plenty   | 2         | 100
+  for_one  | 2         | 1
+  for_two  | 4         | 2
+}
+
 // Makes the edits, checks all that was printed and when each helper ran, and returns the latter.
-fn check_run(steps: [Step], plans: Plans) -> List<Run> {
+fn check_run(steps: [Step], plans: Plans, room: Room = :plenty) -> List<Run> {
   Workshop.plans = plans
-  with_helper(
+  with_room(
+    room.files,
     () => planned_helper(),
     () => {
       Workshop.opened = Clock.monotonic()
       var expected = Model.new()
       process = start_command(
-        "{usual} --jobs {timing.jobs} --settle {timing.settle}"
+        "{usual} --jobs {room.jobs} --settle {timing.settle}"
           + " --attempts {timing.attempts} --retry-delay {timing.retry_delay}"
           + " --max-shape-bytes {max_shape_bytes}"
       )
@@ -448,8 +520,14 @@ fn check_run(steps: [Step], plans: Plans) -> List<Run> {
       exit_code = finish(process)
       printed = events_in(process.stdout())
       expected.check_output(printed)
-      History { model: expected, runs: Workshop.runs, input_ended }.check(printed)
+      places = min(room.jobs, room.files)
+      History { model: expected, runs: Workshop.runs, input_ended, places }.check(printed)
       expect exit_code == Int(printed.any(event => event is :refused(_) | :failed(_)))
+
+      // A shortage is mentioned once, and each try for room takes a helper's end.
+      expect process.stderr().lines().count(line => "{line}\n" == fewer_helpers)
+        == min(Starts.refused, 1)
+      expect Starts.refused <= Workshop.runs.size
     },
   )
 
@@ -459,8 +537,9 @@ fn check_run(steps: [Step], plans: Plans) -> List<Run> {
 test "however edits and helpers overlap, just the surviving cells are published, and on time" (
   steps: Steps,
   plans: Plans,
+  room: Room,
 ) {
-  _ = check_run(steps, plans)
+  _ = check_run(steps, plans, room)
 }
 
 test "a retired cell's helper is told to stop at once, and its answer isn't published" {

@@ -3,7 +3,6 @@
 import ./events { Event }
 import ./model { Cell, Model }
 
-pub const jobs = 2
 pub const attempts = 2
 pub const settle = 5s
 pub const retry_delay = 3s
@@ -12,7 +11,7 @@ const grace = 2s
 // Even with no follower, std/children holds up its caller for a simulated 1 ms over each child that
 // it has to kill. It does so at each time limit too, so those have cases of their own in
 // main.tests.
-const kill_lag = 1ms * jobs
+const kill_lag = 1ms
 
 // One helper's life, as it saw it. Times count from the start of the test.
 pub data Run {
@@ -25,7 +24,12 @@ pub data Run {
   has_answered: Bool = false,
 }
 
-pub data History { model: Model, runs: List<Run>, input_ended: Duration }
+pub data History {
+  model: Model,
+  runs: List<Run>,
+  input_ended: Duration,
+  places: Int,  // How many helpers both --jobs and the limit on open files allow at once.
+}
 
 fn Run.is_running(self, time: Duration) -> Bool { @started <= time < @ended }
 
@@ -34,7 +38,7 @@ fn History.runs_of(self, cell: Cell) -> List<Run> { @runs.filter(run => run.cell
 // Returns the time by which the follower has seen what happened at `time`.
 fn History.noticed_by(self, time: Duration) -> Duration {
   killed = @runs.filter(run => run.told_to_stop == run.ended - grace and run.ended <= time)
-  max(time, killed.map(run => run.ended + kill_lag).max() else time)
+  max(time, killed.map(run => run.ended + kill_lag * @places).max() else time)
 }
 
 fn History.due(self, last_edit: Duration, last_failure: Duration?) -> Duration {
@@ -59,7 +63,7 @@ fn History.check_request(self, cell: Cell, run: Run, earlier: [Run]) {
   expect not cell.is_starting_cell() and run.started <= cell.retired_at
   expect run.fragments == cell.fragments
   expect earlier.size < attempts and not earlier.any(failure => failure.has_answered)
-  expect @runs.count(other => other.is_running(run.started)) <= jobs
+  expect @runs.count(other => other.is_running(run.started)) <= @places
 
   // It isn't early, and hasn't gone ahead of a cell that was due before it.
   last_edit = cell.edited_at.filter(edited => edited < run.started).last() else cell.edited_at[0]
@@ -86,7 +90,7 @@ fn History.check_nothing_is_late(self) {
   for change in changes {
     for wait in [0s, settle, retry_delay] {
       time = @noticed_by(change + wait)
-      if @runs.count(run => run.is_running(time)) >= jobs { continue }
+      if @runs.count(run => run.is_running(time)) >= @places { continue }
       expect @model.cells.all(cell => (@waiting_until(cell, time) else forever) > time)
     }
   }

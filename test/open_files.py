@@ -42,3 +42,22 @@ def check_all_are_published(cells, *arguments, **options):
 
 print("500 cells all get their shapes, with 500 jobs and 1024 open files")
 check_all_are_published(500, "cat; sleep 8", open_files=1024)
+
+# The shortage can strike at each file that a start opens. A large cell also keeps its helper's input
+# open for longer, since it doesn't fit in the pipe.
+for open_files in range(24, 34):
+    print(f"and so do small and large cells, with {open_files}")
+    check_all_are_published(12, "sleep 0.3; cat", open_files)
+    check_all_are_published(12, "sleep 0.3; cat", open_files, cell_size=1000)
+
+print("the follower doesn't spin while it waits for room")
+before = resource.getrusage(resource.RUSAGE_CHILDREN)
+check_all_are_published(6, "sleep 3; cat", open_files=24)
+after = resource.getrusage(resource.RUSAGE_CHILDREN)
+assert after.ru_utime + after.ru_stime - before.ru_utime - before.ru_stime < 1
+
+print("with room for no helper at all, each cell fails")
+run, outcomes = follow(3, "cat", open_files=12)
+reasons = [event.get("reason") for event in outcomes]
+assert reasons == ["the helper didn't start: too many files are open"] * 3, outcomes
+assert (run.returncode, run.stderr) == (1, "follower: edits refused: 0, shapes failed: 3\n"), run
