@@ -14,8 +14,8 @@
   retired further on gets its shape first. The alternative is to be told which line to catch up to.
 - **Should shapes be published while edits never pause?** They aren't, since an edit that's waiting may
   retire any cell. So input that comes faster than it can be applied holds up every shape.
-- **Does an attempt count if the system had no room to start the helper?** Yes. So a `--jobs` that's too
-  high for the limit on open files gets shapes reported as failed. The alternative is to wait for room.
+- **Should a shortage of processes be waited out too?** Only a shortage of open files is. If the system
+  refuses a new process, as under `ulimit -u`, that's a failed attempt even while other helpers run.
 
 ## Rules that must always hold
 1. Every fragment belongs to exactly one current cell, with just those that a path connects it to.
@@ -31,6 +31,7 @@
 10. No shape is longer than `--max-shape-bytes`, and none is ever cut short to fit it.
 11. However much one helper prints, the follower goes on, and other cells get their shapes. Nothing
     beyond the limit is kept, even from a helper that's being stopped.
+12. While another helper is running, a shortage of open files never uses up an attempt.
 
 ## Other rules
 - The starting cells get no shapes. They're numbered from 1, in the order of their first fragments.
@@ -44,6 +45,8 @@
 - Edits that are waiting to be read are applied before a shape is requested or published. So
   replaying a log from a file only makes the shapes of the cells that survive it.
 - Shapes are requested in the order that they fall due, and published in the order that they finish.
+- Once a start has found too many files open, no cell's helper is started until a running one has ended.
+  One that's being stopped counts as running. Edits treat a cell that waits for room like any other.
 - A helper has failed if it prints nothing but whitespace, or answers after its time is up. Its
   standard error goes to the follower's.
 - If a helper both prints too much and runs out of time, in either order, the reason is that it printed

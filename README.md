@@ -52,6 +52,11 @@ so a helper that has to clean up should read all of that first.
 An attempt that prints more than that has failed, however its helper ends, with the reason
 `the helper printed too much`. It's retried like any other.
 
+If a helper can't start because too many files are open, its cell keeps its place until a running helper
+has ended. That isn't an attempt, and has no `--retry-delay`. The follower says once, on standard error,
+that fewer helpers are running than `--jobs` allows. Each takes about four files, so raise `ulimit -n`
+to run more. If no other helper is running, the attempt has failed.
+
 ## What it prints
 Besides the events above, `refused` has the `line` and `reason` of an edit that couldn't be applied,
 and `failed` has the `cell` and `reason` of a shape whose attempts all failed. The run goes on after
@@ -98,6 +103,8 @@ so they don't rule out a crash or a hang.
 - A helper is started only for a current cell that has waited to settle, and for any retry, and it's
   started with that cell's fragments. Of the cells that are ready, the one that fell due first goes
   first.
+- If a start finds too many files open while another helper's end is still to be seen, the cell keeps
+  its attempts, and is due when it was before.
 - The helpers that an edit cancels are exactly those of the cells that it retires.
 
 **Where the proofs stop.** They begin at a parsed row or edit, a time that the event loop read, and
@@ -110,11 +117,14 @@ these are only tested, on a simulated machine, against plain models and with rea
 - Running a helper, matching its output to its cell, time limits, and that a canceled one really stops.
 - That a shape is all that its helper printed, that one that prints too much is stopped, and how much
   memory that takes.
+- That a cell that found no room is tried again when a helper ends and no sooner, and the message
+  about that.
 - That every cell that's owed a shape does end up published or reported as failed.
 - Signals and exit codes.
 
 The widest of those tests draws edits, including refused ones, along with helpers that are slow, fail,
-print too much, answer after they're told to stop or never stop. It checks each event against
-src/model.tests, and when each helper starts and stops against src/timing.tests.
+print too much, answer after they're told to stop or never stop, on machines that may be short of open
+files. It checks each event against src/model.tests, and when each helper starts and stops against
+src/timing.tests.
 
 That no more than `--jobs` helpers run, and only one for each cell, is checked at each start.

@@ -27,6 +27,7 @@ type Follower {
   input: streams.LineReader,
   has_input_ended: Bool = false,
   time_since_break: Duration = 0s,  // Only the time spent applying edits counts.
+  has_reported_shortage: Bool = false,
   problems: Problems = Problems {},
 }
 
@@ -36,6 +37,7 @@ pub fn run(take state: Tracker, options: helpers.Options) -> Problems {
   claim never uses Tracker.apply except [Follower.apply_line]
   claim never uses Helpers.cancel except [Follower.apply_line]
   claim never uses Helpers.start except [Follower.work_on_shapes]
+  claim never uses Tracker.put_back except [Follower.work_on_shapes]
   claim never uses Tracker.accept except [Follower.handle_answer]
   claim never uses Tracker.record_failure except [Follower.handle_answer]
   claim never uses events.Shape.new except [Tracker.accept]
@@ -112,14 +114,32 @@ fn Follower.work_on_shapes(edit self) {
       and (old @state.brain).names_cell(fragments, cell)
   }
 
+  // A cell that finds no room loses no attempt and keeps its place. No other cell is put back.
+  claim if Helpers.start returned false {
+    every cell: CellId {
+      @state.schedule.jobs.get(cell) == (old @state.schedule.jobs).get(cell)
+    }
+  }
+
+  claim before Tracker.put_back(_, cell) { last Helpers.start(cell: cell) returned false }
+
   // No shape is longer than the limit.
   claim before Tracker.accept(_, _, text) { text.size <= old @pool.options.max_shape_bytes }
 
   if @pool.take_answer() is some((cell, answer)) {
     @handle_answer(cell, answer)
   } else if @pool.has_room() and @state.start_next(Clock.monotonic()) is some(cell) {
-    @pool.start(cell, @state.brain.fragment_names(cell))
+    if not @pool.start(cell, @state.brain.fragment_names(cell)) {
+      @state.put_back(cell)
+      @report_shortage()
+    }
   }
+}
+
+fn Follower.report_shortage(edit self) {
+  if @has_reported_shortage { return }
+  @has_reported_shortage = true
+  Log.line("follower: too many files are open, so fewer helpers are running than --jobs allows")
 }
 
 fn Follower.handle_answer(edit self, cell: CellId, take answer: Answer) {

@@ -34,7 +34,11 @@ pub type Helpers {
   // What each process has printed so far. One that's being stopped is here until it has exited.
   outputs: Map<CellId, Output> = Map(),
   answers: Deque<(CellId, Answer)> = Deque(),
+  // The last start found too many files open, and no helper has ended since.
+  is_short_of_files: Bool = false,
 }
+  // Room is only waited for while there's a helper whose end will make some.
+  claim if @is_short_of_files { not @outputs.is_empty() }
   // Nothing beyond the limit is kept, whatever a helper prints.
   claim every _, output in @outputs {
     if output is :whole(bytes) { bytes.size <= @options.max_shape_bytes }
@@ -50,7 +54,9 @@ pub fn Helpers.new(options: Options) -> Helpers {
 // An answer keeps its place until it's taken, so that they can't pile up behind a slow reader.
 fn Helpers.places_taken(self) -> Int { @outputs.size + @answers.size }
 
-pub fn Helpers.has_room(self) -> Bool { @places_taken() < @options.max_running }
+pub fn Helpers.has_room(self) -> Bool {
+  @places_taken() < @options.max_running and not @is_short_of_files
+}
 
 pub fn Helpers.is_idle(self) -> Bool { @places_taken() == 0 }
 
@@ -58,12 +64,14 @@ pub fn Helpers.has_answer(self) -> Bool { not @answers.is_empty() }
 
 pub fn Helpers.take_answer(edit self) -> (CellId, Answer)? { @answers.pop_front() }
 
-pub fn Helpers.start(edit self, cell: CellId, fragments: [Text]) {
+// Returns false if the cell has to wait for another helper to end, and no answer will come.
+pub fn Helpers.start(edit self, cell: CellId, fragments: [Text]) -> Bool {
   require @has_room()
 
   // While another helper is running, a shortage of open files leaves nothing to be answered for.
-  claim if exec.start returned :failed(:too_many) and not (old @outputs).is_empty() {
-    identical(@outputs, old @outputs) and identical(@answers, old @answers)
+  claim result == not (exec.start returned :failed(:too_many) and not (old @outputs).is_empty())
+  claim if not result {
+    identical(@outputs, old @outputs) and identical(@answers, old @answers) and not @has_room()
   }
 
   how = exec.Start {
@@ -75,6 +83,11 @@ pub fn Helpers.start(edit self, cell: CellId, fragments: [Text]) {
   }
 
   started = exec.start("{@options.program.setting()} {cell}", how)
+  if started is :failed(:too_many) and not @outputs.is_empty() {
+    @is_short_of_files = true
+    return false
+  }
+
   if not @processes.add(cell, started, @options.time_limit, exec.StopOptions { grace }) {
     panic("a cell has one helper at a time")
   }
@@ -84,6 +97,7 @@ pub fn Helpers.start(edit self, cell: CellId, fragments: [Text]) {
   // A send is only refused if the process didn't start, which `wait` then reports.
   _ = @processes.send(cell, fragments.join("\n") + "\n")
   @processes.close(cell)
+  true
 }
 
 // Stops the cell's helper, if it has one. Its answer still comes, and has to be ignored.
@@ -101,6 +115,7 @@ pub fn Helpers.wait(edit self) {
       :output(cell, bytes) => @collect(cell, bytes)
       :exited(cell, ending) => {
         output = @outputs.swap_remove(cell) else panic("every process has an entry")
+        @is_short_of_files = false
         @answers.push_back((cell, answer_of(ending, output)))
       }
       :error(_, _) | :writable(_) => {}

@@ -155,6 +155,15 @@ pub fn Schedule.start_next(edit self, now: MonotonicTime) -> CellId? {
   cell
 }
 
+// Undoes `start_next` for a cell whose helper found no room, so it's due when it was before.
+pub fn Schedule.put_back(edit self, cell: CellId) {
+  require @jobs.has(cell)
+  claim @jobs.get(cell) == Job { ..(old @jobs)[cell], is_running: false }
+  claim has_same_other_jobs(self, old self, cell)
+
+  @put(cell, Job { ..@jobs[cell], is_running: false })
+}
+
 pub spec fn waits_for_retry(failed: Job, waiting: Job, until: MonotonicTime) -> Bool {
   waiting.failures == failed.failures + 1
     and waiting.retries_at == until

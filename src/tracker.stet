@@ -94,6 +94,15 @@ pub fn Tracker.start_next(edit self, now: MonotonicTime) -> CellId? {
   @schedule.start_next(now)
 }
 
+// Has a cell that `start_next` returned wait again, without using an attempt.
+pub fn Tracker.put_back(edit self, cell: CellId) {
+  require @is_owed(cell)
+  claim @schedule.jobs.get(cell) == Job { ..(old @schedule.jobs)[cell], is_running: false }
+  claim has_same_other_jobs(@schedule, old @schedule, cell)
+
+  @schedule.put_back(cell)
+}
+
 // Takes a helper's answer, and returns what to publish, or none if it came too late.
 pub fn Tracker.accept(edit self, cell: CellId, take shape: Text) -> Shape? {
   claim (result is not none) == (old self).is_owed(cell) and not @is_owed(cell)
