@@ -1,19 +1,6 @@
 # Notes
 
 ## Open questions
-- **Does editing settle for each cell, or for the whole brain?** For each cell, since with many
-  proofreaders the whole brain may never be quiet.
-- **Is an unchanged cell published again when one of its partners changes?** No: the spec has
-  counts recomputed only for changed cells. So an older shape may name a partner that has since been
-  retired, and the newer of two partners' shapes has their count.
-- **How far back does ancestry go?** All the way to the starting cells. So it grows with the number
-  of edits in a cell's past: cutting 10,000 pieces off one cell, one by one, prints 260 MB. The
-  alternative is to give only the parents, since the `edited` events have the rest.
-- **May a restart publish a shape for a cell that the last run retired?** It can, since nothing is
-  saved. If the replayed log stalls for longer than `--settle`, as it may over a network, a cell that's
-  retired further on gets its shape first. The alternative is to be told which line to catch up to.
-- **Should shapes be published while edits never pause?** They aren't, since an edit that's waiting may
-  retire any cell. So input that comes faster than it can be applied holds up every shape.
 - **Should a shortage of processes be waited out too?** Only a shortage of open files is. If the system
   refuses a new process, as under `ulimit -u`, that's a failed attempt even while other helpers run.
 
@@ -21,7 +8,8 @@
 1. Every fragment belongs to exactly one current cell, with just those that a path connects it to.
 2. A cut makes new cells only if no other path still connects its two sides, and then it always does.
 3. Edits never change the total number of contacts.
-4. A shape is never published for a retired identifier.
+4. A shape is never published for a retired identifier. A cell is retired once this run has read the
+   edit that retires it, so a replay that stalls may publish it first.
 5. A cell keeps its identifier until its fragments change, and no identifier is used twice.
 6. A shape isn't requested while its cell is still being edited, and work on a vanished cell stops.
 7. Every changed cell that survives is published once, or else reported as failed.
@@ -38,12 +26,17 @@
 - Of the two cells that `cut A B` makes, the one with A gets the lower identifier.
 - A join within one cell adds its link and changes no identifier. Making a link twice is the same as
   making it once.
+- Editing settles for each cell, and not for the whole brain.
 - An edit that changes no cell restarts that cell's wait to settle, but doesn't stop its helper.
   A refused edit doesn't restart the wait.
 - These are refused: a cut where there's no link, an unknown fragment, the same fragment twice, and a
   last line with no line ending, which may be part of a different edit.
-- Edits that are waiting to be read are applied before a shape is requested or published. So
-  replaying a log from a file only makes the shapes of the cells that survive it.
+- Edits that are waiting to be read are applied before a shape is requested or published, even if
+  they never pause. So replaying a log from a file only makes the shapes of the cells that survive it,
+  and input that comes faster than it can be applied holds up every shape.
+- An unchanged cell's shape isn't published again when a partner changes. So an older shape may name a
+  partner that has since been retired, and the newer of two partners' shapes has their count.
+- Ancestry goes back to the starting cells, so it grows with the number of edits in a cell's past.
 - Shapes are requested in the order that they fall due, and published in the order that they finish.
 - Once a start has found too many files open, no cell's helper is started until a running one has ended.
   One that's being stopped counts as running. Edits treat a cell that waits for room like any other.
