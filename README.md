@@ -40,6 +40,12 @@ It prints the shape as UTF-8 text and exits with 0. If its cell vanishes or it p
 SIGTERM, and SIGKILL within 2 seconds. But it's killed at once if part of its input is still to be sent,
 so a helper that has to clean up should read all of that first.
 
+**A helper has to wait for whatever makes the shape, and exit with its code.** The follower only sees the
+helper's own exit code. What a helper leaves running gets 2 seconds to finish, and if that dies halfway,
+the half that it printed is published as the shape. In a script, end with `exec mesher "$1"`, or with
+`wait $!` if the work runs in the background. A bare `wait` always returns 0, and a pipeline hides all
+but its last command's code unless you `set -o pipefail`.
+
 | Option | Default | Sets |
 |-|-|-|
 | `--jobs N` | 4 | how many helpers may run at once |
