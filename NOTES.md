@@ -1,18 +1,18 @@
 # Notes
 
 ## Open questions
-- **Should a shortage of processes be waited out too?** Only a shortage of open files is. If the system
-  refuses a new process, as under `ulimit -u`, that's a failed attempt even while other helpers run.
+None.
 
 ## Rules that must always hold
 1. Every fragment belongs to exactly one current cell, with just those that a path connects it to.
 2. A cut makes new cells only if no other path still connects its two sides, and then it always does.
 3. Edits never change the total number of contacts.
 4. A shape is never published for a retired identifier. A cell is retired once this run has read the
-   edit that retires it, so a replay that stalls may publish it first.
+   edit that retires it, so without `--state`, a replay that stalls may publish it first.
 5. A cell keeps its identifier until its fragments change, and no identifier is used twice.
 6. A shape isn't requested while its cell is still being edited, and work on a vanished cell stops.
-7. Every changed cell that survives is published once, or else reported as failed.
+7. In one run, every changed cell that survives is published once, or else reported as failed, unless
+   an earlier run on its state has published it.
 8. A shape has just its cell's fragments and ancestry, and counts each contact for the cell at its far
    end.
 9. However many edits are waiting, helpers are still fed, read and stopped, and a signal is heeded.
@@ -20,6 +20,19 @@
 11. However much one helper prints, the follower goes on, and other cells get their shapes. Nothing
     beyond the limit is kept, even from a helper that's being stopped.
 12. While another helper is running, a shortage of open files never uses up an attempt.
+
+Across all the runs on one `--state`, however each ends. README.md says what a power cut can cost.
+
+13. An identifier always means the same fragments, and no shape is published for one that any run has
+    printed as retired.
+14. Every changed cell that survives stays owed until its whole shape has been printed.
+15. No event is lost. Only a run that was killed outright, or cut off while printing, leaves anything to
+    be repeated: the events of its last lines, and one shape at most.
+16. A shape that was published is never requested again, apart from the one that may be repeated.
+17. Until the input has matched all the lines that earlier runs dealt with, nothing is printed and no
+    helper starts.
+18. A state that's damaged, in use, or for other tables or another log is refused and left as it was.
+    The follower never silently starts over.
 
 ## Other rules
 - The starting cells get no shapes. They're numbered from 1, in the order of their first fragments.
@@ -40,6 +53,8 @@
 - Shapes are requested in the order that they fall due, and published in the order that they finish.
 - Once a start has found too many files open, no cell's helper is started until a running one has ended.
   One that's being stopped counts as running. Edits treat a cell that waits for room like any other.
+- If the system refuses a new process, as under `ulimit -u`, that's a failed attempt, even while other
+  helpers run.
 - A helper has failed if it prints nothing but whitespace, or answers after its time is up. Its
   standard error goes to the follower's.
 - If a helper both prints too much and runs out of time, in either order, the reason is that it printed
@@ -49,3 +64,8 @@
 - A contact between two fragments of one cell is in both that cell's `outputs` and its `inputs`.
 - A shape lists its fragments in their table's order, and other cells by identifier.
 - SIGINT, SIGTERM and SIGHUP stop the helpers, and end the run without the shapes that were owed.
+- A line has been dealt with once its event is about to be printed. So after a run that was cut off,
+  the lines that have to match may go beyond `resumed`'s `line`, and beyond the last event that got out.
+- The cells in `owed` begin their wait to settle when `resumed` is printed.
+- A run that finds the state in use doesn't wait for it.
+- Other files in the state's folder are ignored, and a folder without the file `journal` has no state.
