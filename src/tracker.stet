@@ -77,6 +77,30 @@ pub fn Tracker.apply(edit self, next: Edit, now: MonotonicTime) -> Change {
   change
 }
 
+// Starts afresh on the changed cells that survive and haven't been published, and returns them.
+pub fn Tracker.resume(edit self, published: Set<CellId>, now: MonotonicTime) -> List<CellId> {
+  claim cells.is_rising(result)
+  claim every cell: CellId { result.has(cell) == @is_owed(cell) }
+  claim every cell: CellId {
+    @is_owed(cell)
+      == (@brain.cells.is_current(cell)
+        and not @brain.cells.parents(cell).is_empty()
+        and not published.has(cell))
+  }
+
+  claim every _, job in @schedule.jobs { job == Job { settles_at: now + @schedule.policy.settle } }
+
+  var owed = List<CellId>()
+  for cell in 1..=@brain.cells.last_id() {
+    is_changed = not @brain.cells.parents(cell).is_empty()
+    if is_changed and @brain.cells.is_current(cell) and not published.has(cell) { owed.push(cell) }
+  }
+
+  @schedule = Schedule.new(@schedule.policy)
+  @schedule.follow(Change { created: owed }, now)
+  owed
+}
+
 pub fn Tracker.end_edits(edit self, now: MonotonicTime) {
   claim every cell: CellId { @is_owed(cell) == (old self).is_owed(cell) }
   claim every cell, job in old @schedule.jobs {

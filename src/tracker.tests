@@ -46,3 +46,18 @@ test "a refused edit doesn't delay a request" {
   expect tracker.apply(Edit { action: :cut, a: 0, b: 2 }, now + 4s) fails :no_such_link
   expect tracker.start_next(now + 5s) == 4
 }
+
+test "after a restart, the changed cells that weren't published start afresh, in order" {
+  var tracker = three_cells()
+  tracker.make(:join, 0, 1)
+  tracker.make(:cut, 0, 1)
+
+  // Cell 3 is a starting cell, and 4 has been retired.
+  var all_owed = copy tracker
+  expect all_owed.resume(Set(), now + 1m) == [5, 6]
+  expect all_owed.start_next(now + 1m + 4999ms) is none
+  expect all_owed.start_next(now + 1m + 5s) == 5 and all_owed.start_next(now + 1m + 5s) == 6
+
+  expect tracker.resume(Set.of([CellId(4), 5]), now) == [6]
+  expect tracker.start_next(now + 1h) == 6 and tracker.start_next(now + 1h) is none
+}
