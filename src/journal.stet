@@ -18,6 +18,7 @@ pub type Journal {
   // These two include what's staged.
   size: Size,
   checksum: Xxh64,
+  has_staged: Bool = false,
 }
 
 fn head_of(size: Size, checksum: Xxh64) -> List<u8> {
@@ -53,10 +54,13 @@ pub fn Journal.stage(edit self, addition: [u8]) {
   @file.write_at(head_bytes + @size, addition)
   @size += addition.size
   @checksum.add(addition)
+  @has_staged = true
 }
 
 // Commits all that's staged, by one write that's too small for a kill to tear. It's usually the
 // record of something that has been done, so it goes ahead even after a signal.
-pub fn Journal.commit(self) {
+pub fn Journal.commit(edit self) {
+  if not @has_staged { return }
   as_cleanup(() => @file.write_at(0, head_of(@size, @checksum)))
+  @has_staged = false
 }

@@ -1,6 +1,7 @@
 // Reads the three CSV tables that describe the brain before any edits.
 import csv
 import io
+import xxh
 import ./cells { CellId, Cells }
 import ./contacts { Contacts }
 import ./groups { Fragment }
@@ -98,10 +99,29 @@ pub fn parse(fragments_csv: Str, links_csv: Str, contacts_csv: Str) -> Brain {
   Brain { names, cells: Cells.new(linked), contacts: touching }
 }
 
+// The tables as they are on the disk.
+pub data Files { fragments: Text, links: Text, contacts: Text }
+
+pub fn read_files(folder: Path) -> Files {
+  Files {
+    fragments: io.read_text("{folder}/fragments.csv"),
+    links: io.read_text("{folder}/links.csv"),
+    contacts: io.read_text("{folder}/contacts.csv"),
+  }
+}
+
+// Tells a later run whether a table's bytes are the same.
+pub data Fingerprint { name: Text, checksum: u64 }
+
+pub fn Files.fingerprints(self) -> List<Fingerprint> {
+  [
+    Fingerprint { name: "fragments.csv", checksum: xxh.xxh64(@fragments) },
+    Fingerprint { name: "links.csv", checksum: xxh.xxh64(@links) },
+    Fingerprint { name: "contacts.csv", checksum: xxh.xxh64(@contacts) },
+  ]
+}
+
 pub fn load(folder: Path) -> Brain {
-  parse(
-    io.read_text("{folder}/fragments.csv"),
-    io.read_text("{folder}/links.csv"),
-    io.read_text("{folder}/contacts.csv"),
-  )
+  files = read_files(folder)
+  parse(files.fragments, files.links, files.contacts)
 }
