@@ -4,4 +4,5 @@ stet 55 sha384:26ddffcae810c9e652173bd82c143449b901fbec22662ef3d37be99e9c436ea6b
 limits src/main.stet
   // Listing each table, and not their folder, lets it be a link to somewhere else.
   may read $1/fragments.csv, $1/links.csv, $1/contacts.csv
+  may edit $--state
   may run $--helper *

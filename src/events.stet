@@ -4,12 +4,21 @@ import ./cells { CellId }
 import ./contacts { Ends, contacts_with }
 import ./tables { Brain }
 
-pub type Event = start(Start) | edited(Edited) | refused(Refused) | shape(Shape) | failed(Failed)
+pub type Event =
+  | start(Start)
+  | resumed(Resumed)
+  | edited(Edited)
+  | refused(Refused)
+  | shape(Shape)
+  | failed(Failed)
 
 pub Event is Json { tag = :member("event") }
 
 // A cell as it was before any edits.
 pub data Start { cell: CellId, fragments: List<Text> }
+
+// Earlier runs reported the lines up to this one, and these cells were then still owed shapes.
+pub data Resumed { line: Size, owed: List<CellId> }
 
 // The edit on this line of the input was applied. Both lists are empty if it changed no cell.
 pub data Edited { line: Size, retired: List<CellId>, created: List<CellId> }

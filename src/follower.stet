@@ -5,8 +5,9 @@ import system
 import tasks
 import ./cells { CellId }
 import ./edits
-import ./events { Edited, Event, Failed, Refused, Start }
+import ./events { Edited, Event, Failed, Refused, Resumed, Start }
 import ./helpers { Answer, Helpers }
+import ./progress { History, Progress }
 import ./tracker { Tracker }
 
 const chunk_bytes = 1 << 16
@@ -16,7 +17,14 @@ const chunk_bytes = 1 << 16
 const turn_time = 10ms
 const break_time = 1ms
 
-pub type Stop = input_failed(system.FsError) | output_lost(io.Error) | cannot_run(Text) | canceled
+pub type Stop =
+  | input_failed(system.FsError)
+  | input_differs(line: Int)
+  | input_lacks(line: Int)
+  | output_lost(io.Error)
+  | cannot_save(io.Error)
+  | cannot_run(Text)
+  | canceled
 
 // What went wrong in a run that reached the end of its input.
 pub data Problems { refused_edits: Int = 0, failed_shapes: Int = 0 }
@@ -24,6 +32,7 @@ pub data Problems { refused_edits: Int = 0, failed_shapes: Int = 0 }
 type Follower {
   state: Tracker,
   pool: Helpers,
+  kept: Progress,
   input: streams.LineReader,
   has_input_ended: Bool = false,
   time_since_break: Duration = 0s,  // Only the time spent applying edits counts.
@@ -32,7 +41,12 @@ type Follower {
 }
 
 // Follows the edits on standard input, until it has ended and no cell is owed a shape.
-pub fn run(take state: Tracker, options: helpers.Options) -> Problems {
+pub fn run(
+  take state: Tracker,
+  options: helpers.Options,
+  take kept: Progress,
+  take history: History?,
+) -> Problems {
   // The tracker's and the helpers' rules can't be got round by calling them from somewhere else.
   claim never uses Tracker.apply except [Follower.apply_line]
   claim never uses Helpers.cancel except [Follower.apply_line]
@@ -45,25 +59,34 @@ pub fn run(take state: Tracker, options: helpers.Options) -> Problems {
   var follower = Follower {
     state,
     pool: Helpers.new(options),
+    kept,
     input: streams.LineReader.new(system.no_limit),
   }
 
-  follower.follow() catch stop {
+  follower.follow(history) catch e {
     follower.pool.stop_all()
-    fail if tasks.is_canceled() { Stop.canceled } else { stop }
+    if tasks.is_canceled() { fail Stop.canceled }
+    fail match e {
+      Stop(stop) => stop
+      io.Error(unsaved) => Stop.cannot_save(unsaved)
+    }
   }
 
   follower.problems
 }
 
-fn Follower.follow(edit self) {
+fn Follower.follow(edit self, take history: History?) {
   // A run only ends well once the input has, and no cell is still owed a shape.
   claim if succeeds { @has_input_ended and @state.schedule.jobs.is_empty() }
 
   // Cells only stop waiting to settle when there can be no more edits.
   claim before Tracker.end_edits(_, _) { last Follower.wait returned :closed }
 
-  @print_starting_cells()
+  match take history {
+    some(earlier) => @resume(earlier)
+    none => @print_starting_cells()
+  }
+
   while not (@has_input_ended and @state.schedule.jobs.is_empty() and @pool.is_idle()) {
     if tasks.is_canceled() { fail Stop.canceled }
     match @wait() {
@@ -81,6 +104,45 @@ fn Follower.follow(edit self) {
     }
   }
 }
+
+// Takes up where the earlier runs left off.
+fn Follower.resume(edit self, take history: History) {
+  match_input(history.log)
+
+  var log = take history.log
+  while @input.number < history.reported_line and @next_line(edit log) {
+    _ = @apply_timed_line()
+    if @time_since_break >= turn_time { @take_break() }
+  }
+
+  @problems = Problems {}  // An earlier run has reported those.
+  owed = @state.resume(history.published, Clock.monotonic())
+  @print(Event.resumed(Resumed { line: history.reported_line, owed }).line())
+
+  // Any lines that are left were being reported when the last run ended.
+  @apply_input(log)
+}
+
+// Reads just as much input as the log has, and fails unless it's the same.
+fn match_input(log: [u8]) {
+  var matched = 0
+  while matched < log.size {
+    chunk = match Stdin.read(min(log.size - matched, chunk_bytes)) {
+      :ok(chunk) => chunk
+      :closed => fail Stop.input_lacks(line_at(log, matched))
+      :failed(reason) => fail Stop.input_failed(reason)
+      :malformed => fail Stop.input_failed(:other)
+      :timed_out | :canceled => fail Stop.canceled
+    }
+
+    for byte in chunk {
+      if byte != log[matched] { fail Stop.input_differs(line_at(log, matched)) }
+      matched += 1
+    }
+  }
+}
+
+fn line_at(log: [u8], offset: Int) -> Int { log[..offset].count(byte => byte == '\n') + 1 }
 
 // Returns the next input, or `:canceled` if a helper or a timer needs attention and there's none.
 fn Follower.wait(edit self) -> Stdin.read {
@@ -157,7 +219,9 @@ fn Follower.handle_answer(edit self, cell: CellId, take answer: Answer) {
 
   match take answer {
     :shape(text) => if @state.accept(cell, text) is some(shape) {
+      @kept.prepare_shape(cell)
       @print(Event.shape(shape).line())
+      @kept.confirm()
     }
     :failed(reason) => if @state.record_failure(cell, Clock.monotonic()) {
       @problems.failed_shapes += 1
@@ -179,6 +243,7 @@ fn Follower.print(edit self, lines: Str) {
 }
 
 fn Follower.print_starting_cells(edit self) {
+  @kept.prepare_start()
   var lines = ""
   for cell in 1..=@state.brain.cells.last_id() {
     lines.add(Event.start(Start { cell, fragments: @state.brain.fragment_names(cell) }).line())
@@ -186,21 +251,35 @@ fn Follower.print_starting_cells(edit self) {
   }
 
   @print(lines)
+  @kept.confirm()
 }
 
 fn Follower.apply_input(edit self, take chunk: List<u8>) {
   var lines = ""
   while @next_line(edit chunk) {
-    started = Clock.monotonic()
-    if @apply_line() is some(event) { lines.add(event.line()) }
-    @time_since_break += Clock.monotonic() - started
+    @kept.add_line(@input.number, @input.line_with_ending())
+    if @apply_timed_line() is some(event) { lines.add(event.line()) }
     if @time_since_break >= turn_time {
-      @print(replace(edit lines, ""))
+      @report_edits(replace(edit lines, ""))
       @take_break()
     }
   }
 
+  @report_edits(lines)
+}
+
+fn Follower.apply_timed_line(edit self) -> Event? {
+  started = Clock.monotonic()
+  event = @apply_line()
+  @time_since_break += Clock.monotonic() - started
+  event
+}
+
+// `lines` has the events of all the input that hasn't been reported yet.
+fn Follower.report_edits(edit self, lines: Str) {
+  @kept.prepare_lines()
   @print(lines)
+  @kept.confirm()
 }
 
 // Serves the helpers and heeds a signal. Their answers still wait for the rest of the edits.

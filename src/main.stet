@@ -7,6 +7,8 @@ import sockets
 import system
 import ./follower
 import ./helpers
+import ./journal
+import ./progress { Progress }
 import ./schedule { Policy }
 import ./tables { Brain }
 import ./tracker { Tracker }
@@ -22,11 +24,14 @@ data Options {
   retry_delay: Delay = 5s,   // how long to wait after a helper fails
 
   max_shape_bytes: AtLeastOne = 268_435_456,  // how many bytes a helper may print
+
+  state: cli.File?,  // where to keep what has been done, so that a later run can carry on
 }
 
 Options is cli.Cli {
   folder as "FOLDER"
   helper as "--helper PROGRAM"
+  state as "--state FOLDER"
 }
 
 type AtLeastOne = Int where it >= 1
@@ -37,7 +42,24 @@ fn report(exit_code: u8, message: Str) -> u8 {
   io.report(exit_code, "follower: {system.unquoted_line(message)}")
 }
 
-fn follow(take brain: Brain, options: Options) -> u8 {
+// The history is none for a first run.
+data Loaded { brain: Brain, kept: Progress, history: progress.History? }
+
+fn load(options: Options) -> Loaded {
+  files = tables.read_files(options.folder.path())
+
+  // This comes before the parsing, or a change to one table could be blamed on another.
+  (kept, history) = if options.state is some(folder) {
+    progress.open(folder.path(), files.fingerprints())
+  } else {
+    (Progress.unsaved(), none)
+  }
+
+  Loaded { brain: tables.parse(files.fragments, files.links, files.contacts), kept, history }
+}
+
+fn follow(take loaded: Loaded, options: Options) -> u8 {
+  Loaded { brain, kept, history } = take loaded
   pool = helpers.Options {
     program: options.helper,
     max_running: options.jobs,
@@ -51,10 +73,14 @@ fn follow(take brain: Brain, options: Options) -> u8 {
     retry_delay: options.retry_delay,
   }
 
-  problems = follower.run(Tracker.new(brain, policy), pool) catch stop {
+  problems = follower.run(Tracker.new(brain, policy), pool, kept, history) catch stop {
     return match stop {
       :input_failed(reason) => report(2, "can't read the edits: {reason}")
+      :input_differs(line) => report(2, "line {line} isn't the one that an earlier run dealt with")
+      :input_lacks(line) =>
+        report(2, "the input ended without line {line}, which an earlier run dealt with")
       :output_lost(e) => report(3, "output was lost: {e}")
+      :cannot_save(e) => report(3, "can't write the state: {e}")
       :cannot_run(reason) => report(2, "can't run {options.helper.text()}: {reason}")
       :canceled => 1  // main ends by the signal.
     }
@@ -68,16 +94,20 @@ fn main() -> u8 {
   options = cli.read<Options>("follower") catch e { return cli.report(e) }
 
   // It's optional so that the closure below can take it without a copy.
-  var brain: Brain? = tables.load(options.folder.path()) catch e {
+  var loaded: Loaded? = load(options) catch e {
     return match e {
       tables.BadTable(bad) => report(2, bad.message)
-      io.Error(unreadable) => report(2, "{unreadable}")
+      progress.ChangedTables(changed) =>
+        report(2, "changed since the first run: {changed.names.join(", ")}")
+      journal.InUse(_) => report(2, "another follower is using the state's folder")
+      journal.Damaged(_) => report(2, "the state is damaged")
+      io.Error(unusable) => report(2, "{unusable}")
     }
   }
 
   // From here on a signal cancels the work, which then needs long enough to stop its helpers.
   (exit_code, received) = sockets.until_signal([:int, :term, :hup], helpers.grace * 3, () => {
-    follow(brain.take() else panic("this runs once"), options)
+    follow(loaded.take() else panic("this runs once"), options)
   })
 
   if received is some(signal) { Signals.exit_with_signal(signal) }

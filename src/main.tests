@@ -5,7 +5,9 @@ import sim
 import sockets
 import tasks
 import unix { SignalKind }
-import server/scenarios { CommandResult, HostProcess, run_command, start_command, write_file }
+import server/scenarios {
+  CommandResult, HostProcess, read_file_bytes, run_command, start_command, write_file,
+}
 import ./events
 import ./model { Model, names }
 import ./scarce_files { ScarceFiles, StartLog, Starts }
@@ -618,6 +620,111 @@ test "what a helper answers after its time is up isn't published" {
             `{"event":"edited","line":1,"retired":[1,2],"created":[4]}`,
             `{"event":"failed","cell":4,"reason":"the helper took too long"}`,
           ])
+    },
+  )
+}
+
+const keeping = "{usual} --state kept"
+
+fn saved_state() -> List<u8>? { read_file_bytes("kept/journal") }
+
+// The run exits with 2, prints no event and leaves the state as it was.
+fn expect_refusal(command: Str, input: Str, message: Str) {
+  earlier = saved_state()
+  expect run_command(command, input: input)
+    == CommandResult { exit_code: 2, stderr: "follower: {message}\n" }
+  expect saved_state() == earlier
+}
+
+// Prints its cell's identifier, as the real `echo` does.
+fn echo() -> u8 {
+  Console.print("{Env.args()[0]}")
+  0
+}
+
+test "eight runs on one state carry on from each other, or are refused" {
+  echoing = "brain --helper echo --jobs 1 --state kept"
+  failing = "brain --helper false --jobs 1 --attempts 1 --state kept"
+  contacts = "pre,post\na,b\nc,d\nd,a\ne,a\n"
+  monday = "# Monday\ncut a b\njoin a zz\njoin a d\ncut b c\n"
+  tuesday = "{monday}\njoin c d\n# Tuesday\n"
+  wednesday = "{tuesday}join b e\n"
+  with_helper(
+    () => echo(),
+    () => {
+      Exec.register("false", Script { code: 1 })
+      write_file("brain/fragments.csv", "fragment\na\nb\nc\nd\ne\n")
+      write_file("brain/links.csv", "a,b\na,b\nb,c\n")
+      write_file("brain/contacts.csv", contacts)
+
+      expect run_command(echoing, input: "# Monday\ncut a b\njoin a zz\njoin a d")
+        == CommandResult {
+          exit_code: 1,
+          stdout: lines([
+            `{"event":"start","cell":1,"fragments":["a","b","c"]}`,
+            `{"event":"start","cell":2,"fragments":["d"]}`,
+            `{"event":"start","cell":3,"fragments":["e"]}`,
+            `{"event":"edited","line":2,"retired":[1],"created":[4,5]}`,
+            `{"event":"refused","line":3,"reason":"there's no fragment zz"}`,
+            `{"event":"refused","line":4,"reason":"the input ended in the middle of this line"}`,
+            `{"event":"shape","cell":4,"fragments":["a"],"parents":[1],"ancestors":[1],`
+              + `"outputs":[{"cell":5,"contacts":1}],`
+              + `"inputs":[{"cell":2,"contacts":1},{"cell":3,"contacts":1}],"shape":"4\n"}`,
+            `{"event":"shape","cell":5,"fragments":["b","c"],"parents":[1],"ancestors":[1],`
+              + `"outputs":[{"cell":2,"contacts":1}],"inputs":[{"cell":4,"contacts":1}],"shape":"5\n"}`,
+          ]),
+          stderr: "follower: edits refused: 2, shapes failed: 0\n",
+        }
+
+      expect run_command(failing, input: monday) == CommandResult {
+        exit_code: 1,
+        stdout: lines([
+          `{"event":"resumed","line":3,"owed":[]}`,
+          `{"event":"edited","line":4,"retired":[2,4],"created":[6]}`,
+          `{"event":"edited","line":5,"retired":[5],"created":[7,8]}`,
+          `{"event":"failed","cell":6,"reason":"the helper exited with code 1"}`,
+          `{"event":"failed","cell":7,"reason":"the helper exited with code 1"}`,
+          `{"event":"failed","cell":8,"reason":"the helper exited with code 1"}`,
+        ]),
+        stderr: "follower: edits refused: 0, shapes failed: 3\n",
+      }
+
+      expect run_command(echoing, input: tuesday) == CommandResult {
+        stdout: lines([
+          `{"event":"resumed","line":5,"owed":[6,7,8]}`,
+          `{"event":"edited","line":7,"retired":[6,8],"created":[9]}`,
+          `{"event":"shape","cell":7,"fragments":["b"],"parents":[5],"ancestors":[1,5],`
+            + `"outputs":[],"inputs":[{"cell":9,"contacts":1}],"shape":"7\n"}`,
+          `{"event":"shape","cell":9,"fragments":["a","c","d"],"parents":[6,8],`
+            + `"ancestors":[1,2,4,5,6,8],"outputs":[{"cell":7,"contacts":1},{"cell":9,"contacts":2}],`
+            + `"inputs":[{"cell":3,"contacts":1},{"cell":9,"contacts":2}],"shape":"9\n"}`,
+        ]),
+      }
+
+      expect_refusal(
+        echoing,
+        wednesday.replace("zz", "e"),
+        "line 3 isn't the one that an earlier run dealt with",
+      )
+      expect_refusal(
+        echoing,
+        monday,
+        "the input ended without line 6, which an earlier run dealt with",
+      )
+      write_file("brain/contacts.csv", contacts.replace("e,a", "e,b"))
+      expect_refusal(echoing, wednesday, "changed since the first run: contacts.csv")
+      write_file("brain/contacts.csv", contacts)
+
+      nothing_owed = `{"event":"resumed","line":8,"owed":[]}`
+      expect run_command(failing, input: tuesday) == CommandResult { stdout: lines([nothing_owed]) }
+      expect run_command(echoing, input: wednesday) == CommandResult {
+        stdout: lines([
+          nothing_owed,
+          `{"event":"edited","line":9,"retired":[3,7],"created":[10]}`,
+          `{"event":"shape","cell":10,"fragments":["b","e"],"parents":[3,7],"ancestors":[1,3,5,7],`
+            + `"outputs":[{"cell":9,"contacts":1}],"inputs":[{"cell":9,"contacts":1}],"shape":"10\n"}`,
+        ]),
+      }
     },
   )
 }

@@ -137,7 +137,7 @@ pub fn Model.check_output(self, printed: [Event]) {
         @check_shape(shape, current)
       }
       :failed(failed) => expect owed.swap_remove(failed.cell)
-      :refused(_) => {}
+      :refused(_) | :resumed(_) => {}
     }
   }
 

@@ -120,8 +120,3 @@ pub fn Files.fingerprints(self) -> List<Fingerprint> {
     Fingerprint { name: "contacts.csv", checksum: xxh.xxh64(@contacts) },
   ]
 }
-
-pub fn load(folder: Path) -> Brain {
-  files = read_files(folder)
-  parse(files.fragments, files.links, files.contacts)
-}
