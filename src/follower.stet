@@ -87,7 +87,10 @@ fn Follower.follow(edit self, take history: History?) {
     none => @print_starting_cells()
   }
 
-  while not (@has_input_ended and @state.schedule.jobs.is_empty() and @pool.is_idle()) {
+  while not (@has_input_ended
+      and @state.schedule.jobs.is_empty()
+      and @pool.is_idle()
+      and @kept.is_synced()) {
     if tasks.is_canceled() { fail Stop.canceled }
     match @wait() {
       :ok(chunk) => @apply_input(chunk)
@@ -99,8 +102,9 @@ fn Follower.follow(edit self, take history: History?) {
       :failed(reason) => fail Stop.input_failed(reason)
       :malformed => fail Stop.input_failed(:other)
       // Edits come first, since one that's waiting to be read may retire any cell. So other work is
-      // done only when there's no input, and a step at a time.
-      :timed_out | :canceled => @work_on_shapes()
+      // done only when there's no input, and a step at a time. That includes syncing the state,
+      // which would slow a long log down.
+      :timed_out | :canceled => if @kept.is_synced() { @work_on_shapes() } else { @sync() }
     }
   }
 }
@@ -162,7 +166,7 @@ fn read_input(has_ended: Bool) -> Stdin.read {
 }
 
 fn Follower.time_until_work(self) -> Duration {
-  if @pool.has_answer() { return 0s }
+  if @pool.has_answer() or not @kept.is_synced() { return 0s }
   if not @pool.has_room() { return forever }
   due = @state.schedule.next_due() else return forever
   max(due - Clock.monotonic(), 0s)
@@ -240,6 +244,11 @@ fn Follower.print(edit self, lines: Str) {
   ) catch e {
     fail Stop.output_lost(e)
   }
+}
+
+// Helpers are served while this waits too, since a disk can be slow.
+fn Follower.sync(edit self) {
+  tasks.cancel_when_with(edit @pool, () => @kept.sync(), (edit pool) => pool.serve())
 }
 
 fn Follower.print_starting_cells(edit self) {

@@ -19,6 +19,7 @@ pub type Journal {
   size: Size,
   checksum: Xxh64,
   has_staged: Bool = false,
+  pub readonly is_synced: Bool = false,  // The last run may have ended before it synced.
 }
 
 fn head_of(size: Size, checksum: Xxh64) -> List<u8> {
@@ -63,4 +64,12 @@ pub fn Journal.commit(edit self) {
   if not @has_staged { return }
   as_cleanup(() => @file.write_at(0, head_of(@size, @checksum)))
   @has_staged = false
+  @is_synced = false
+}
+
+// Makes what's been committed safe from a power cut. Until then, one may lose it or damage the
+// file.
+pub fn Journal.sync(edit self) {
+  @file.sync()
+  @is_synced = true
 }

@@ -6,7 +6,8 @@ import sockets
 import tasks
 import unix { SignalKind }
 import server/scenarios {
-  CommandResult, HostProcess, read_file_bytes, run_command, start_command, write_file,
+  main_host, power_loss, set_disk_fault, CommandResult, HostProcess, read_file_bytes, run_command,
+  start_command, write_file,
 }
 import ./events
 import ./model { Model, names }
@@ -727,4 +728,34 @@ test "eight runs on one state carry on from each other, or are refused" {
       }
     },
   )
+}
+
+fn resumed(line: Size, owed: [Size] = []) -> events.Event {
+  :resumed(events.Resumed { line, owed })
+}
+
+test "a power cut costs nothing once the follower has caught up" {
+  (time, published) = each((1s, 0), (16s, 1), (26s, 2))
+  made: List<Size> = [4, 5]
+  with_brain(() => {
+    start_command("{keeping} --jobs 1").type_text("cut d e\n")
+    pass(time)
+    power_loss()
+    expect events_in(run_command(keeping, input: "cut d e\n").stdout)[0]
+      == resumed(1, made[published..])
+    power_loss()
+    expect events_in(run_command(keeping, input: "cut d e\n").stdout) == [resumed(1)]
+  })
+}
+
+test "a sync that fails stops the run and its helpers" {
+  with_brain(() => {
+    process = start_command(keeping)
+    process.type_text("cut d e\n")
+    pass(6s)
+    set_disk_fault(:error, checks_next_run: false)
+    process.type_text("# a note\n")
+    expect process.wait_for_exit(3s) == 3 and Exec.signals.has(:term)
+    expect process.stderr().starts_with("follower: can't write the state: ")
+  })
 }

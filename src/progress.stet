@@ -100,3 +100,9 @@ pub fn Progress.prepare_lines(edit self) {
 pub fn Progress.confirm(edit self) {
   if edit @journal is some(opened) { opened.commit() }
 }
+
+pub fn Progress.is_synced(self) -> Bool { @journal?.is_synced else true }
+
+pub fn Progress.sync(edit self) {
+  if edit @journal is some(opened) { opened.sync() }
+}
