@@ -1,7 +1,10 @@
 # Notes
 
 ## Open questions
-None.
+- **May a disk that refuses to overwrite one byte cause a repeat?** Room for the note of a print is taken
+  before the print, so a full disk repeats nothing. But a disk that's failing, or a full one that copies
+  on write, as ZFS does, can still refuse the note after the print. The run then exits with 3, and the
+  next repeats that print as it would after a kill. Noting it first could lose a shape, against rule 14.
 
 ## Rules that must always hold
 1. Every fragment belongs to exactly one current cell, with just those that a path connects it to.
@@ -27,7 +30,7 @@ Across all the runs on one `--state`, however each ends. README.md says what a p
     printed as retired.
 14. Every changed cell that survives stays owed until its whole shape has been printed.
 15. No event is lost. Only a run that was killed outright, or cut off while printing, leaves anything to
-    be repeated: the events of its last lines, and one shape at most.
+    be repeated: the events of its last lines, and one shape at most. See the open question too.
 16. A shape that was published is never requested again, apart from the one that may be repeated.
 17. Until the input has matched all the lines that earlier runs dealt with, nothing is printed and no
     helper starts.

@@ -1,13 +1,20 @@
-// A file that's added to in two steps. `stage` does the part that needs room on the disk, so that
-// `commit` still works once the disk is full.
+// A file that's added to in two steps. `stage` does all that needs room on the disk, and `commit`
+// overwrites one byte, which still works once the disk is full and can't be left half done.
 //
-// The file's head has the size and the checksum of the bytes that have been committed, which follow
-// it. Anything after those was staged by a run that then ended, and is ignored. So a kill can't be
-// mistaken for damage, and nor can a file that was cut short be mistaken for a kill.
+// That's the file's first byte, and it names one of the two slots that follow it. The slot has the
+// size and the checksum of the committed bytes, which come next. Anything after those was staged by
+// a run that then ended, and is ignored. So a kill can't be mistaken for damage, and nor can a file
+// that was cut short be mistaken for a kill.
 import io
 import xxh { Xxh64 }
 
-const head_bytes = 16
+// The marks differ in several bits, so that damage is unlikely to turn one into the other.
+table Slot | mark: u8 | at: Int {
+  first    | 'a'      | 1
+  second   | 'Z'      | 17
+}
+
+const head_bytes = 33
 
 pub data Damaged {}
 pub data InUse {}
@@ -15,6 +22,7 @@ pub data InUse {}
 pub type Journal {
   lock: io.Lock,
   file: io.File,
+  current: Slot,
   // These two include what's staged.
   size: Size,
   checksum: Xxh64,
@@ -22,11 +30,22 @@ pub type Journal {
   pub readonly is_synced: Bool = false,  // The last run may have ended before it synced.
 }
 
-fn head_of(size: Size, checksum: Xxh64) -> List<u8> {
-  var head = List<u8>()
-  head.put_le64(u64(size))
-  head.put_le64(checksum.digest())
-  head
+fn Slot.other(self) -> Slot {
+  if self is :first { :second } else { :first }
+}
+
+fn slot_for(size: Size, checksum: Xxh64) -> List<u8> {
+  concat([u64(size).le_bytes(), checksum.digest().le_bytes()])
+}
+
+// Returns the size and the checksum of the bytes that the slot vouches for.
+fn Slot.verify(self, contents: [u8]) -> (Size, Xxh64) {
+  body = contents.slice(head_bytes, contents.size) else fail Damaged {}
+  size = Size.of(contents.load_le64(@at)) else fail Damaged {}
+  var checksum = Xxh64.new()
+  checksum.add(body.slice(0, size) else fail Damaged {})
+  if not contents[@at..].starts_with(slot_for(size, checksum)) { fail Damaged {} }
+  (size, checksum)
 }
 
 // Returns the folder's journal, which is made if it's missing, and all that it has committed.
@@ -36,18 +55,20 @@ pub fn open(folder: Path) -> (Journal, List<u8>) {
 
   // A new journal appears with its head, so an empty file is damage too.
   path: Path = "{folder}/journal"
-  if not io.exists(path) { io.save(path, head_of(0, Xxh64.new())) }
+  empty = slot_for(0, Xxh64.new())
+  if not io.exists(path) { io.save(path, concat([[Slot.first.mark], empty, empty])) }
 
   file = io.open_to_write(path, create: false)
-  head = file.read_exact(0, head_bytes) else fail Damaged {}
-  size = Size.of(head.load_le64(0)) else fail Damaged {}
-  if size > file.size() - head_bytes { fail Damaged {} }
-  committed = file.read_exact(head_bytes, size) else fail Damaged {}
+  var contents = file.read_all()
+  current = Slot.all.first_where(slot => contents.first() == slot.mark) else fail Damaged {}
+  (size, checksum) = current.verify(contents)
 
-  var checksum = Xxh64.new()
-  checksum.add(committed)
-  if head != head_of(size, checksum) { fail Damaged {} }
-  (Journal { lock, file, size, checksum }, committed)
+  // If nothing has been staged since, the other slot is still as the commit before left it.
+  if contents.size == head_bytes + size { _ = current.other().verify(contents) }
+
+  contents.truncate(head_bytes + size)
+  contents.remove_range(0, head_bytes)
+  (Journal { lock, file, current, size, checksum }, contents)
 }
 
 // Writes bytes that a later run only sees once they've been committed.
@@ -55,16 +76,16 @@ pub fn Journal.stage(edit self, addition: [u8]) {
   @file.write_at(head_bytes + @size, addition)
   @size += addition.size
   @checksum.add(addition)
+  @file.write_at(@current.other().at, slot_for(@size, @checksum))
   @has_staged = true
 }
 
-// Commits all that's staged, by one write that's too small for a kill to tear. It's usually the
-// record of something that has been done, so it goes ahead even after a signal.
+// Commits all that's staged. That's usually the record of something that has been done, so it goes
+// ahead even after a signal.
 pub fn Journal.commit(edit self) {
   if not @has_staged { return }
-  as_cleanup(() => @file.write_at(0, head_of(@size, @checksum)))
-  @has_staged = false
-  @is_synced = false
+  as_cleanup(() => @file.write_at(0, [@current.other().mark]))
+  (@current, @has_staged, @is_synced) = (@current.other(), false, false)
 }
 
 // Makes what's been committed safe from a power cut. Until then, one may lose it or damage the

@@ -11,6 +11,7 @@ import server/scenarios {
 }
 import ./events
 import ./model { Model, names }
+import ./restarts { Subscriber }
 import ./scarce_files { ScarceFiles, StartLog, Starts }
 import ./timing { History, Run }
 
@@ -388,6 +389,14 @@ type Position = Int where 0 <= it < 6
 data Step { verb: Verb, a: Position, b: Position, then: Pause }
 type Steps = List<Step> where it.size <= 20
 
+// Applies the step to the model, and returns its line.
+fn Step.make(self, edit expected: Model, now: Duration) -> Text {
+  flipped = if expected.has_link(@a, @b) { Verb.cut } else { Verb.join }
+  verb = if @verb is :flip { flipped } else { @verb }
+  expected.apply(verb.name, @a, @b, now)
+  "{verb.name} {names[@a]} {names[@b]}\n"
+}
+
 table Work  | time: Duration {
   quick     | 5s
   slow      | 10s
@@ -512,10 +521,7 @@ fn check_run(steps: [Step], plans: Plans, room: Room = :plenty) -> List<Run> {
       )
 
       for step in steps {
-        flipped = if expected.has_link(step.a, step.b) { Verb.cut } else { Verb.join }
-        verb = if step.verb is :flip { flipped } else { step.verb }
-        expected.apply(verb.name, step.a, step.b, Workshop.now())
-        process.type_text("{verb.name} {names[step.a]} {names[step.b]}\n")
+        process.type_text(step.make(edit expected, Workshop.now()))
         pass(step.then.time)
       }
 
@@ -757,5 +763,142 @@ test "a sync that fails stops the run and its helpers" {
     process.type_text("# a note\n")
     expect process.wait_for_exit(3s) == 3 and Exec.signals.has(:term)
     expect process.stderr().starts_with("follower: can't write the state: ")
+  })
+}
+
+// All the runs on one state, and the log that they follow.
+data Series {
+  expected: Model,
+  log: List<Text> = [],
+  subscriber: Subscriber = Subscriber {},
+  requests_seen: Size = 0,
+}
+
+fn Series.add(edit self, step: Step) -> Text {
+  line = step.make(edit @expected, 0s)
+  @log.push(line)
+  line
+}
+
+fn Series.check(edit self, process: HostProcess, was_cut_off: Bool) {
+  requested = requests().words().list().map(cell => Size(cell.to_int() else panic("a cell")))
+  printed = events_in(process.stdout())
+  @subscriber.check_run(@expected, printed, requested[@requests_seen..], was_cut_off)
+  @requests_seen = requested.size
+  if process.exit_code() is some(code) and code <= 1 {
+    expect code == Int(printed.any(event => event is :refused(_) | :failed(_)))
+  }
+}
+
+// Starts a run whose replay stalls just before the last line that has been reported.
+fn Series.start(self, command: Str) -> HostProcess {
+  process = start_command(command)
+  stall = max(@subscriber.last_line - 1, 0)
+  earlier_requests = requests()
+  process.type_text(@log[..stall].join(""))
+  pass(1m)
+  if @subscriber.last_line > 0 {
+    expect process.stdout() == "" and requests() == earlier_requests
+  }
+
+  process.type_text(@log[stall..].join(""))
+  process
+}
+
+fn Series.finish(edit self) {
+  process = @start(keeping)
+  expect finish(process) is some(0 | 1)
+  @check(process, was_cut_off: false)
+  expect @subscriber.has_everything(@expected)
+}
+
+type Trouble = nothing | sigterm | sigkill | lost_output | full_disk
+type FewSteps = List<Step> where it.size <= 4
+data Session { has_broken_helper: Bool, before: FewSteps, trouble: Trouble, after: FewSteps }
+type Sessions = List<Session> where it.size <= 4
+
+test "however each run ends, the next carries on, and nothing is lost or printed twice" (
+  sessions: Sessions,
+) {
+  with_brain(() => {
+    Exec.register("false", Script { code: 1 })
+    var series = Series { expected: Model.new() }
+    for session in sessions {
+      helper = if session.has_broken_helper { "false" } else { "mesh" }
+      process = series.start("brain --helper {helper} --jobs 2 --attempts 2 --state kept")
+      for step in session.before {
+        process.type_text(series.add(step))
+        pass(step.then.time)
+      }
+
+      match session.trouble {
+        :nothing => {}
+        :sigterm => process.signal(:term)
+        :sigkill => process.signal(:kill)
+        :lost_output => process.close_output()
+        :full_disk => main_host().edit_disk((edit disk) => { disk.free_bytes = 0 })
+      }
+
+      for step in session.after {
+        process.type_text(series.add(step))
+        pass(step.then.time)
+      }
+
+      exit_code = finish(process)
+      expect match session.trouble {
+        :nothing => exit_code is some(0 | 1)
+        :sigterm => exit_code == 143
+        :sigkill => exit_code == 137
+        :lost_output | :full_disk if session.after.is_empty() => exit_code is some(0 | 1 | 3)
+        :lost_output | :full_disk => exit_code == 3
+      }
+
+      series.check(process, was_cut_off: session.trouble is :sigkill)
+      main_host().edit_disk((edit disk) => { disk.free_bytes = 1 << 30 })
+    }
+
+    series.finish()
+  })
+}
+
+// The faults that lose what has been written are in the next test.
+test "any write may be cut short, find the disk full, or be the last before a kill" {
+  with_brain(() => {
+    var series = Series { expected: Model.new() }
+    simulate(only: [:crash, :disk_full, :cut_short, :slow], () => {
+      for (a, b) in [(3, 4), (3, 5)] {
+        process = series.start("{keeping} --jobs 1 --timeout 1m")  // A helper may hang.
+        process.type_text(series.add(Step { verb: :flip, a, b, then: :no_pause }))
+
+        // These faults can also refuse a write in place, which comes just after a print. The test
+        // above has a disk that's merely full, and there nothing may be repeated.
+        series.check(process, was_cut_off: finish(process) is some(137 | 3))
+      }
+    })
+
+    series.finish()
+  })
+}
+
+test "a power cut or a failing disk can cost repeats or the whole state, but never an event" {
+  log = "cut d e\njoin d f\n"
+  with_brain(() => {
+    command = "{keeping} --jobs 1 --timeout 1m"
+    earlier = simulate(() => {
+      process = start_command(command, piped_input: log)
+      _ = process.wait_for_exit(1h)
+      process.stdout()
+    })
+
+    later = run_command(command, input: log)
+    if later == CommandResult { exit_code: 2, stderr: "follower: the state is damaged\n" } {
+      return
+    }
+
+    expect later.exit_code == 0
+
+    whole = run_command("{usual} --jobs 1", input: log).stdout
+    expect whole.lines().all(line => earlier.contains(line) or later.stdout.contains(line))
+    expect later.stdout.lines().all(line => whole.contains(line) or line.contains(`"resumed"`))
   })
 }

@@ -101,7 +101,7 @@ fn contacts_between(from: Cell, to: Cell) -> Int {
   )
 }
 
-fn Model.check_shape(self, shape: Shape, current: [Size]) {
+pub fn Model.check_shape(self, shape: Shape, current: [Size]) {
   cell = @cells[shape.cell - 1]
   expect shape.fragments == cell.fragments
   expect shape.parents == cell.parents and shape.ancestors == cell.ancestors
