@@ -902,3 +902,106 @@ test "a power cut or a failing disk can cost repeats or the whole state, but nev
     expect later.stdout.lines().all(line => whole.contains(line) or line.contains(`"resumed"`))
   })
 }
+
+test "a first run prints just what a run without a state does, and that saves nothing" (
+  steps: Steps,
+) {
+  var expected = Model.new()
+  log = steps.map(step => step.make(edit expected, 0s)).join("")
+  with_brain(() => {
+    without_state = run_command("{usual} --jobs 1", input: log)
+    expect main_host()
+      .edit_disk((edit disk) => disk.files.keys())
+      .all(path => path.contains("brain/"))
+    expect run_command("{keeping} --jobs 1", input: log) == without_state
+  })
+}
+
+test "a run whose start events are lost leaves the next a first run, with any tables" {
+  with_brain(() => {
+    write_file("brain/contacts.csv", "pre,post\n")
+    process = start_command(keeping)
+    process.close_output()
+    expect finish(process) == 3
+
+    write_file("brain/contacts.csv", "pre,post\na,b\n")
+    expect run_command(keeping) == CommandResult { stdout: starting_cells }
+    expect events_in(run_command(keeping).stdout) == [resumed(0)]
+  })
+}
+
+test "the cells that are owed wait to settle from when the log has matched, and follow new edits" {
+  with_brain(() => {
+    Exec.register("false", Script { code: 1 })
+    log = "cut d e\njoin a f\ncut a b\n"
+    expect run_command("brain --helper false --state kept", input: log).exit_code == 1
+
+    process = start_command("{keeping} --settle 20s")
+    pass(1m)
+    process.type_text(log)
+    pass(10s)
+    expect events_in(process.stdout()) == [resumed(3, [4, 5, 6])]
+    process.type_text("join a b\n")
+    pass(9999ms)
+    expect requests() == ""
+    pass(2ms)
+    expect requests() == "4 5"
+    process.type_text("join d e\n")
+    expect finish(process) == 0 and shapes_in(process.stdout()).sorted() == ["6: a b c f", "7: d e"]
+  })
+}
+
+test "lines have to match byte for byte, even where they'd mean the same" {
+  (input, line) = each(
+    ("# one\n\r\ncut d e\n", 1),
+    ("\u{feff}# one \n\r\ncut d e\n", 1),
+    ("\u{feff}# one\n\ncut d e\n", 2),
+    ("\u{feff}# one\n\r\ncut d  e\n", 3),
+    ("\u{feff}# one\n\r\ncut d e \n", 3),
+  )
+
+  with_brain(() => {
+    log = "\u{feff}# one\n\r\ncut d e\n"
+    expect run_command(keeping, input: "{log}# unfinished").exit_code == 0
+    expect_refusal(keeping, input, "line {line} isn't the one that an earlier run dealt with")
+    expect_refusal(
+      keeping,
+      log.trim_end(),
+      "the input ended without line 3, which an earlier run dealt with",
+    )
+    expect events_in(run_command(keeping, input: "{log}# other\n").stdout) == [resumed(3)]
+  })
+}
+
+test "a table that has changed is named, even if it makes another wrong" {
+  with_brain(() => {
+    expect run_command(keeping).exit_code == 0
+    write_file("brain/fragments.csv", "fragment\na\n")
+    expect_refusal(keeping, "", "changed since the first run: fragments.csv")
+    write_file("brain/links.csv", "a,b\na,b\nb,c\nc,a\nd,e\n\n")
+    expect_refusal(keeping, "", "changed since the first run: fragments.csv, links.csv")
+  })
+}
+
+test "of several followers that start on one folder, just one runs" {
+  with_brain(() => {
+    processes = [0, 1, 2].map(_ => start_command(keeping))
+    pass(1s)
+    [running] = processes.filter(process => process.exit_code() is none) else panic("expected one")
+    expect processes.count(process => process.exit_code() == 2 and process.stdout() == "") == 2
+    expect_refusal(keeping, "cut d e\n", "another follower is using the state's folder")
+    expect finish(running) == 0 and running.stdout() == starting_cells
+  })
+}
+
+test "a state that's damaged or can't be used is refused" {
+  with_brain(() => {
+    expect run_command(keeping, input: "cut d e\n").exit_code == 0
+    whole = saved_state() else panic("it was saved")
+    write_file("kept/journal", whole[..each(0, whole.size / 2, whole.size - 1)])
+    expect_refusal(keeping, "cut d e\n", "the state is damaged")
+
+    run = run_command("{usual} --state brain/links.csv")
+    expect run.exit_code == 2 and run.stdout == "" and run.stderr.contains("links.csv")
+  })
+}
