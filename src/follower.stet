@@ -54,6 +54,8 @@ pub fn run(
   claim never uses Tracker.put_back except [Follower.work_on_shapes]
   claim never uses Tracker.accept except [Follower.handle_answer]
   claim never uses Tracker.record_failure except [Follower.handle_answer]
+  claim never uses Tracker.resume except [Follower.resume]
+  claim never uses Progress.prepare_shape except [Follower.handle_answer]
   claim never uses events.Shape.new except [Tracker.accept]
 
   var follower = Follower {
@@ -81,6 +83,10 @@ fn Follower.follow(edit self, take history: History?) {
 
   // Cells only stop waiting to settle when there can be no more edits.
   claim before Tracker.end_edits(_, _) { last Follower.wait returned :closed }
+
+  // A later run prints nothing, and starts no helper, until its input has matched.
+  claim before Follower.print(_, _) { old history is none or match_input returned _ }
+  claim before Helpers.start(_, _, _) { old history is none or Follower.resume returned _ }
 
   match take history {
     some(earlier) => @resume(earlier)
@@ -111,6 +117,10 @@ fn Follower.follow(edit self, take history: History?) {
 
 // Takes up where the earlier runs left off.
 fn Follower.resume(edit self, take history: History) {
+  claim before match_input(log) { log == old history.log }
+  claim before Tracker.resume(_, published, _) { identical(published, old history.published) }
+  claim if succeeds { match_input returned _ and Tracker.resume called }
+
   match_input(history.log)
 
   var log = take history.log
@@ -209,10 +219,25 @@ fn Follower.report_shortage(edit self) {
 }
 
 fn Follower.handle_answer(edit self, cell: CellId, take answer: Answer) {
-  // A shape that's accepted is printed, before any edit can retire its cell.
+  // A shape that's accepted is printed, before any edit can retire its cell, unless the state has
+  // no room for it.
   claim Tracker.apply never called
   claim after Tracker.accept(_, _, _) returned some(shape) {
-    Follower.print(lines: Event.shape(shape).line()) called
+    Follower.print(lines: Event.shape(shape).line()) called or Progress.prepare_shape failed _
+  }
+
+  // It's noted as published once all of it has been printed, and never sooner.
+  claim before Progress.prepare_shape(_, noted) {
+    last Tracker.accept returned some(shape) and shape.cell == noted
+  }
+
+  claim before Progress.confirm(_) {
+    Progress.prepare_shape returned _ and Follower.print returned _
+  }
+
+  claim after Tracker.accept(_, _, _) returned some(_) { Progress.prepare_shape called }
+  claim after Progress.prepare_shape(_, _) returned _ {
+    Progress.confirm called or Follower.print failed _
   }
 
   // An answer counts once, for its own cell, and as the shape or the failure that it is.
@@ -264,6 +289,8 @@ fn Follower.print_starting_cells(edit self) {
 }
 
 fn Follower.apply_input(edit self, take chunk: List<u8>) {
+  claim never uses Follower.print except [Follower.report_edits]
+
   var lines = ""
   while @next_line(edit chunk) {
     @kept.add_line(@input.number, @input.line_with_ending())
@@ -286,6 +313,11 @@ fn Follower.apply_timed_line(edit self) -> Event? {
 
 // `lines` has the events of all the input that hasn't been reported yet.
 fn Follower.report_edits(edit self, lines: Str) {
+  // The input is saved before its events are printed, and counts as reported once they have been.
+  claim before Follower.print(_, _) { Progress.prepare_lines returned _ }
+  claim before Progress.confirm(_) { Follower.print returned _ }
+  claim after Follower.print(_, _) returned _ { Progress.confirm called }
+
   @kept.prepare_lines()
   @print(lines)
   @kept.confirm()

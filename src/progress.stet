@@ -72,6 +72,10 @@ fn Progress.stage(edit self, entry: Entry) {
   if edit @journal is some(opened) { opened.stage(bytes.encode(entry)) }
 }
 
+fn Progress.commit(edit self) {
+  if edit @journal is some(opened) { opened.commit() }
+}
+
 pub fn Progress.prepare_start(edit self) { @stage(:started(@tables)) }
 
 pub fn Progress.prepare_shape(edit self, cell: CellId) { @stage(:published(cell)) }
@@ -87,19 +91,25 @@ pub fn Progress.add_line(edit self, number: Size, line: [u8]) {
 // The lines themselves are committed at once. Once any part of their events may have been seen, a
 // later run mustn't give their identifiers to other cells, or publish the cells that they retired.
 pub fn Progress.prepare_lines(edit self) {
+  claim if succeeds and old @last_added is not none and not (old @unsaved).is_empty() {
+    Progress.commit returned _
+  }
+
+  claim before Progress.commit(_) {
+    Progress.stage.calls.size == 1 and Progress.stage(entry: Entry.lines(old @unsaved)) returned _
+  }
+
   last = @last_added.take() else return
   if not @unsaved.is_empty() {
     @stage(:lines(replace(edit @unsaved, [])))
-    @confirm()
+    @commit()
   }
 
   @stage(:reported(last))
 }
 
 // Takes note that what was prepared has all been printed.
-pub fn Progress.confirm(edit self) {
-  if edit @journal is some(opened) { opened.commit() }
-}
+pub fn Progress.confirm(edit self) { @commit() }
 
 pub fn Progress.is_synced(self) -> Bool { @journal?.is_synced else true }
 

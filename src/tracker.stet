@@ -91,7 +91,15 @@ pub fn Tracker.resume(edit self, published: Set<CellId>, now: MonotonicTime) -> 
   claim every _, job in @schedule.jobs { job == Job { settles_at: now + @schedule.policy.settle } }
 
   var owed = List<CellId>()
-  for cell in 1..=@brain.cells.last_id() {
+  for cell in 1..@brain.cells.last_id() + 1 {
+    invariant every other: CellId {
+      owed.has(other)
+        == (other < cell
+          and @brain.cells.is_current(other)
+          and not @brain.cells.parents(other).is_empty()
+          and not published.has(other))
+    }
+
     is_changed = not @brain.cells.parents(cell).is_empty()
     if is_changed and @brain.cells.is_current(cell) and not published.has(cell) { owed.push(cell) }
   }
