@@ -18,8 +18,8 @@ That prints:
     {"event":"shape","cell":3,"fragments":["b","c"],"parents":[1],"ancestors":[1],"outputs":[{"cell":5,"contacts":1}],"inputs":[{"cell":5,"contacts":1}],"shape":"a mesh of b c\n"}
     {"event":"shape","cell":5,"fragments":["a","d"],"parents":[2,4],"ancestors":[1,2,4],"outputs":[{"cell":3,"contacts":1},{"cell":5,"contacts":1}],"inputs":[{"cell":3,"contacts":1},{"cell":5,"contacts":1}],"shape":"a mesh of a d\n"}
 
-To follow a log that's still growing, pipe in `tail -n +1 -F LOG`. Nothing is saved: after a restart,
-give it the log from the top, and it arrives at the same identifiers and makes their shapes again.
+To follow a log that's still growing, pipe in `tail -n +1 -F LOG`. After a restart, give it the log from
+the top, and it arrives at the same identifiers. It makes their shapes again, unless it has a `--state`.
 
 ## What it reads
 The folder has three CSV tables, or links to them. Each is UTF-8, and has a header that names no column
@@ -54,6 +54,7 @@ but its last command's code unless you `set -o pipefail`.
 | `--attempts N` | 3 | how many times to try each shape |
 | `--retry-delay TIME` | 5s | how long to wait after a helper fails |
 | `--max-shape-bytes N` | 268435456 | how many bytes a helper may print in one attempt, before any JSON escaping |
+| `--state FOLDER` | none | where to keep what has been done, so that a later run can carry on |
 
 An attempt that prints more than that has failed, however its helper ends, with the reason
 `the helper printed too much`. It's retried like any other.
@@ -69,12 +70,50 @@ and `failed` has the `cell` and `reason` of a shape whose attempts all failed. T
 either. In a shape, `outputs` and `inputs` count the contacts to and from each cell that's current
 at that point in the output.
 
-It exits with 0 if all went well, 1 if an edit was refused or a shape failed, 2 if the options, tables,
-input or helper can't be used, and 3 if output was lost.
+It exits with 0 if all went well, 1 if it printed a `refused` or a `failed`, 2 if the options, tables,
+input, helper or state can't be used, and 3 if output was lost or the state couldn't be written.
 
 Two million fragments with five million contacts load in about 8 seconds, and take 1.3 GB. Each helper's
 output takes up to `--max-shape-bytes` more, and the shape that's being printed also needs room for its
 JSON. At the default limit, that shape took 0.6 GB as short lines, and 1.8 GB as control characters.
+
+## Carrying on after a restart
+With `--state FOLDER`, the follower keeps what it has done in FOLDER/journal, and makes the folder if
+it's missing. Runs are first runs, and print as above, until one has printed all its `start` events.
+
+Give a later run the same tables, and the log from the top. Its other options may differ. It does
+nothing until the input has matched every whole line that earlier runs dealt with, byte for byte. Then,
+in place of the `start` events, it prints one such as:
+
+    {"event":"resumed","line":5,"owed":[6,7,8]}
+
+The lines up to `line` print nothing. `owed` has the changed cells that are current after that line and
+have no published shape, including those that failed. They start afresh, in that order, with all their
+attempts and a new wait to settle. All else goes on as if there had been one run.
+
+**A shape counts as published once it's written to standard output,** whether or not anything has read
+it. So do the other events. What a reader leaves in its pipe when it dies isn't printed again.
+
+No event is lost, however a run ends. If it was killed outright or cut off while printing, its output
+may end in part of a line, and the next run may repeat the events of its last lines, and one shape at
+most. If the state can't be written, the helpers are stopped and the run exits with 3. A full disk
+causes no repeat, unless it refuses even to overwrite a byte, as one that copies on write may.
+
+A run exits with 2, prints no event and leaves the state as it was, if a line differs or is missing, a
+table's bytes have changed, another follower is using the folder, or the state is damaged or can't be
+used. To start over, remove the folder. A table that's a link to somewhere else can't be inside it.
+
+**What a power cut can cost.** The state is synced whenever no input is waiting, and before a run ends
+with 0 or 1. So while the follower is idle, a power cut costs nothing. But one that comes just as
+something is printed, or while a backlog is being read, can do either of these. So can a failed sync.
+- It loses what was done since the last sync. The next run prints those events and that shape again. It
+  doesn't check those lines either, so if its replay stalls, it may publish a cell that they retired.
+- It damages the state, which is then refused. Starting over makes every surviving cell's shape again,
+  under the same identifiers.
+
+The state holds a copy of the log, and about 6 bytes for each shape. A later run needs about twice the
+log's size in memory while it starts. Three million edits took 0.57 s to read without a state, and
+0.63 s with one.
 
 ## What's proved and what's tested
 These are proved for any fragments, links, contacts and edits. The proofs are about calls that return,
@@ -93,8 +132,8 @@ so they don't rule out a crash or a hang.
 
 **Shapes**
 - A helper's answer becomes a shape only if its cell is current and still owed one. That shape is
-  sent to be printed before any further edit is applied. An edit that hasn't been read yet can still
-  retire it afterward.
+  sent to be printed before any further edit is applied, unless the state can't be written. An edit
+  that hasn't been read yet can still retire it afterward.
 - It's no longer than `--max-shape-bytes`, and no more than that is kept of any helper's output.
 - It lists just its cell's fragments, parents and ancestors, each once and in order.
 - Its `outputs` and `inputs` give, for each current cell, the number of the table's rows in that
@@ -103,7 +142,8 @@ so they don't rule out a crash or a hang.
 
 **Requests**
 - Every new cell is owed a shape, until an answer is accepted, its attempts have all failed or it's
-  retired. A run doesn't finish while one is owed, unless an error or a signal stops it.
+  retired, or a restart finds it published. A run doesn't finish while one is owed, unless an error or
+  a signal stops it.
 - An edit restarts the wait to settle for the cells at its two ends, and for no others. Only the end
   of the input cuts that wait short.
 - A helper is started only for a current cell that has waited to settle, and for any retry, and it's
@@ -112,6 +152,13 @@ so they don't rule out a crash or a hang.
 - If a start finds too many files open while another helper's end is still to be seen, the cell keeps
   its attempts, and is due when it was before.
 - The helpers that an edit cancels are exactly those of the cells that it retires.
+
+**Restarts**
+- A later run prints no event and starts no helper until the comparison of its input has passed.
+- After the replay, the cells that are owed are exactly the changed cells that are current and that the
+  state doesn't list as published. Each has all its attempts, and a whole wait to settle.
+- The call that saves new lines comes before their events are printed, and the one that marks them as
+  reported comes after. A shape is marked as published when its print has succeeded, and never sooner.
 
 **Where the proofs stop.** They begin at a parsed row or edit, a time that the event loop read, and
 an answer that it was handed. They end at a call to print a line, or to start or cancel a helper. So
@@ -127,6 +174,9 @@ these are only tested, on a simulated machine, against plain models and with rea
   about that.
 - That every cell that's owed a shape does end up published or reported as failed.
 - Signals and exit codes.
+- The state's file and its lock, noticing damage, comparing the input and the tables, and saving and
+  replaying the right lines. So the promises about several runs are only tested as a whole: against
+  src/restarts.tests, with simulated kills, full disks and power cuts, and by test/restart.py.
 
 The widest of those tests draws edits, including refused ones, along with helpers that are slow, fail,
 print too much, answer after they're told to stop or never stop, on machines that may be short of open
