@@ -1,10 +1,11 @@
 # Notes
 
 ## Open questions
-- **May a disk that refuses to overwrite one byte cause a repeat?** Room for the note of a print is taken
-  before the print, so a full disk repeats nothing. But a disk that's failing, or a full one that copies
-  on write, as ZFS does, can still refuse the note after the print. The run then exits with 3, and the
-  next repeats that print as it would after a kill. Noting it first could lose a shape, against rule 14.
+- **Should `want` make a published shape again?** The request for `want` says that the cell is then owed
+  a shape, but rules 7 and 16 say that a shape is published once and never requested again. The rules
+  win, so it's refused with `cell 4 has already been published`. A starting cell is treated the same even
+  without `--state`, since a first run has to print the same with a state as without. The cost is that
+  nobody can ask for fresh counts after a cell's partners have changed.
 
 ## Rules that must always hold
 1. Every fragment belongs to exactly one current cell, with just those that a path connects it to.
@@ -15,7 +16,7 @@
 5. A cell keeps its identifier until its fragments change, and no identifier is used twice.
 6. A shape isn't requested while its cell is still being edited, and work on a vanished cell stops.
 7. In one run, every changed cell that survives is published once, or else reported as failed, unless
-   an earlier run on its state has published it.
+   an earlier run on its state has published it. One that failed gets more attempts if it's then wanted.
 8. A shape has just its cell's fragments and ancestry, and counts each contact for the cell at its far
    end.
 9. However many edits are waiting, helpers are still fed, read and stopped, and a signal is heeded.
@@ -30,15 +31,22 @@ Across all the runs on one `--state`, however each ends. README.md says what a p
     printed as retired.
 14. Every changed cell that survives stays owed until its whole shape has been printed.
 15. No event is lost. Only a run that was killed outright, or cut off while printing, leaves anything to
-    be repeated: the events of its last lines, and one shape at most. See the open question too.
+    be repeated: the events of its last lines, and one shape at most. A disk that refuses to overwrite a
+    byte, as one that's failing or a full one that copies on write may, can cause that repeat too.
 16. A shape that was published is never requested again, apart from the one that may be repeated.
 17. Until the input has matched all the lines that earlier runs dealt with, nothing is printed and no
     helper starts.
 18. A state that's damaged, in use, or for other tables or another log is refused and left as it was.
     The follower never silently starts over.
 
+For a request, which is a line `want CELL`:
+
+19. A request never changes any cell's fragments, identifier or counts.
+20. A wanted cell that survives is never left with neither a shape nor a `failed`, even across restarts.
+
 ## Other rules
-- The starting cells get no shapes. They're numbered from 1, in the order of their first fragments.
+- The starting cells get no shapes unless they're wanted. They're numbered from 1, in the order of their
+  first fragments.
 - Of the two cells that `cut A B` makes, the one with A gets the lower identifier.
 - A join within one cell adds its link and changes no identifier. Making a link twice is the same as
   making it once.
@@ -54,6 +62,12 @@ Across all the runs on one `--state`, however each ends. README.md says what a p
   partner that has since been retired, and the newer of two partners' shapes has their count.
 - Ancestry goes back to the starting cells, so it grows with the number of edits in a cell's past.
 - Shapes are requested in the order that they fall due, and published in the order that they finish.
+  Cells that fall due together, as at the end of the input, go by identifier, whichever was wanted first.
+- A cell is owed a shape until its `shape` or `failed` is printed. So a request that comes during its
+  last attempt adds no attempts.
+- A request for a cell that was published and then retired is refused as retired.
+- Where a reason repeats a request's word, bytes that aren't UTF-8 are shown as U+FFFD.
+- The summary on standard error counts refused requests among the refused edits.
 - Once a start has found too many files open, no cell's helper is started until a running one has ended.
   One that's being stopped counts as running. Edits treat a cell that waits for room like any other.
 - If the system refuses a new process, as under `ulimit -u`, that's a failed attempt, even while other
@@ -70,5 +84,6 @@ Across all the runs on one `--state`, however each ends. README.md says what a p
 - A line has been dealt with once its event is about to be printed. So after a run that was cut off,
   the lines that have to match may go beyond `resumed`'s `line`, and beyond the last event that got out.
 - The cells in `owed` begin their wait to settle when `resumed` is printed.
+- A `want` line that was refused by a version without requests counts as a request when it's replayed.
 - A run that finds the state in use doesn't wait for it.
 - Other files in the state's folder are ignored, and a folder without the file `journal` has no state.
