@@ -1,5 +1,5 @@
 // Reads a proofreader's edit from a line such as "join a b", and applies it.
-import ./cells { Cells, Change }
+import ./cells { CellId, Cells, Change }
 import ./groups { Fragment }
 import ./paths { adds_link, are_connected }
 import ./tables { Brain, NameProblem }
@@ -9,7 +9,14 @@ const byte_order_mark = "\u{feff}"
 pub type Action = join | cut
 pub data Edit { action: Action, a: Fragment, b: Fragment }
 
-pub type Refusal = unfinished_line | not_an_edit | bad_name(NameProblem) | no_such_link
+pub type Refusal =
+  | unfinished_line
+  | not_an_edit
+  | bad_name(NameProblem)
+  | no_such_link
+  | no_such_cell(word: Text)
+  | retired(CellId)
+  | published(CellId)
 
 pub fn Refusal.message(self) -> Text {
   match self {
@@ -17,6 +24,9 @@ pub fn Refusal.message(self) -> Text {
     :not_an_edit => "expected join or cut, and then two fragments"
     :bad_name(problem) => problem.message()
     :no_such_link => "there's no link between those fragments"
+    :no_such_cell(word) => "there's no cell {word}"
+    :retired(cell) => "cell {cell} has been retired"
+    :published(cell) => "cell {cell} has already been published"
   }
 }
 

@@ -1,4 +1,4 @@
-// Decides when to request each changed cell's shape. It's told the time, and uses no ports.
+// Decides when to request each shape that's owed. It's told the time, and uses no ports.
 import sorted { SortedMap }
 import ./cells { CellId, Change }
 
@@ -66,7 +66,7 @@ fn Schedule.put(edit self, cell: CellId, job: Job) {
   if not job.is_running { _ = @waiting.put((job.due(), cell), ()) }
 }
 
-fn Schedule.add(edit self, cell: CellId, now: MonotonicTime) {
+pub fn Schedule.add(edit self, cell: CellId, now: MonotonicTime) {
   claim @jobs.get(cell) == Job { settles_at: now + @policy.settle }
   claim has_same_other_jobs(self, old self, cell)
 

@@ -1,11 +1,17 @@
 // Keeps the cells and the shapes that they're owed in step. It uses no ports.
 import ./cells { CellId, Change }
-import ./edits { Edit }
+import ./edits { Edit, Refusal }
 import ./events { Shape }
 import ./schedule { Job, Policy, Schedule, has_same_other_jobs }
 import ./tables { Brain }
 
-pub type Tracker { pub readonly brain: Brain, pub readonly schedule: Schedule }
+pub type Tracker {
+  pub readonly brain: Brain,
+  pub readonly schedule: Schedule,
+  // These two may still list cells that have since been retired.
+  pub readonly wanted: Set<CellId> = Set(),
+  pub readonly published: Set<CellId> = Set(),
+}
   // A retired cell is never owed a shape.
   claim every cell, _ in @schedule.jobs { @brain.cells.is_current(cell) }
   // Nothing changes the contacts or the names, and only an edit changes the cells or the links.
@@ -77,14 +83,24 @@ pub fn Tracker.apply(edit self, next: Edit, now: MonotonicTime) -> Change {
   change
 }
 
-// Starts afresh on the changed cells that survive and haven't been published, and returns them.
+// Has the cell owed a shape, as if it had just been made, unless it's owed one already.
+pub fn Tracker.want(edit self, cell: CellId, now: MonotonicTime) {
+  if not (1 <= cell <= @brain.cells.last_id()) { fail Refusal.no_such_cell("{cell}") }
+  if not @brain.cells.is_current(cell) { fail Refusal.retired(cell) }
+  if @published.has(cell) { fail Refusal.published(cell) }
+  _ = @wanted.add(cell)
+  if not @is_owed(cell) { @schedule.add(cell, now) }
+}
+
+// Starts afresh on the changed or wanted cells that survive and haven't been published, and returns
+// them.
 pub fn Tracker.resume(edit self, published: Set<CellId>, now: MonotonicTime) -> List<CellId> {
   claim cells.is_rising(result)
   claim every cell: CellId { result.has(cell) == @is_owed(cell) }
   claim every cell: CellId {
     @is_owed(cell)
       == (@brain.cells.is_current(cell)
-        and not @brain.cells.parents(cell).is_empty()
+        and (not @brain.cells.parents(cell).is_empty() or @wanted.has(cell))
         and not published.has(cell))
   }
 
@@ -96,14 +112,16 @@ pub fn Tracker.resume(edit self, published: Set<CellId>, now: MonotonicTime) -> 
       owed.has(other)
         == (other < cell
           and @brain.cells.is_current(other)
-          and not @brain.cells.parents(other).is_empty()
+          and (not @brain.cells.parents(other).is_empty() or @wanted.has(other))
           and not published.has(other))
     }
 
-    is_changed = not @brain.cells.parents(cell).is_empty()
-    if is_changed and @brain.cells.is_current(cell) and not published.has(cell) { owed.push(cell) }
+    needs_shape = not @brain.cells.parents(cell).is_empty() or @wanted.has(cell)
+    if needs_shape and @brain.cells.is_current(cell) and not published.has(cell) { owed.push(cell) }
   }
 
+  @published = published
+  @published.retain(cell => @brain.cells.is_current(cell))
   @schedule = Schedule.new(@schedule.policy)
   @schedule.follow(Change { created: owed }, now)
   owed
@@ -148,10 +166,11 @@ pub fn Tracker.accept(edit self, cell: CellId, take shape: Text) -> Shape? {
 
   if not @is_owed(cell) { return none }
   @schedule.remove(cell)
+  _ = @published.add(cell)
   Shape.new(@brain, cell, shape)
 }
 
-// Takes note that a helper failed, and returns true if its cell will now never have a shape.
+// Takes note that a helper failed, and returns true if that was its cell's last attempt.
 pub fn Tracker.record_failure(edit self, cell: CellId, now: MonotonicTime) -> Bool {
   claim result == ((old self).is_owed(cell) and not @is_owed(cell))
   claim has_same_other_jobs(@schedule, old @schedule, cell)

@@ -61,3 +61,40 @@ test "after a restart, the changed cells that weren't published start afresh, in
   expect tracker.resume(Set.of([CellId(4), 5]), now) == [6]
   expect tracker.start_next(now + 1h) == 6 and tracker.start_next(now + 1h) is none
 }
+
+test "a wanted cell waits to settle, and wanting it again changes nothing" {
+  var tracker = three_cells()
+  tracker.want(2, now)
+  tracker.want(2, now + 4s)
+  expect tracker.start_next(now + 4999ms) is none and tracker.start_next(now + 5s) == 2
+  tracker.want(2, now + 6s)
+  expect tracker.start_next(now + 1h) is none
+  expect tracker.accept(2, "mesh") is some(shape) and shape.parents == [] and shape.ancestors == []
+}
+
+test "a cell that failed can be wanted, but not one that's unknown, retired or published" {
+  var tracker = three_cells()
+  tracker.make(:join, 0, 1)
+  expect tracker.want(0, now) fails :no_such_cell("0")
+  expect tracker.want(5, now) fails :no_such_cell("5")
+  expect tracker.want(1, now) fails :retired(1)
+
+  expect tracker.start_next(now + 5s) == 4 and tracker.record_failure(4, now + 5s)
+  tracker.want(4, now + 5s)
+  expect tracker.start_next(now + 10s) == 4 and tracker.accept(4, "mesh") is not none
+  expect tracker.want(4, now + 10s) fails :published(4)
+  tracker.make(:cut, 0, 1)
+  expect tracker.want(4, now + 10s) fails :retired(4)
+}
+
+test "after a restart, a wanted starting cell is owed a shape unless it's retired or published" {
+  var tracker = three_cells()
+  for cell in [3, 2, 1] { tracker.want(cell, now) }
+
+  var edited = copy tracker
+  edited.make(:join, 0, 1)
+  expect edited.resume(Set(), now) == [3, 4]
+
+  expect tracker.resume(Set.of([CellId(2)]), now) == [1, 3]
+  expect tracker.want(2, now) fails :published(2)
+}
