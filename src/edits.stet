@@ -1,4 +1,4 @@
-// Reads a proofreader's edit from a line such as "join a b", and applies it.
+// Reads a line of the log, such as "join a b" or "want 2", and applies a proofreader's edit.
 import ./cells { CellId, Cells, Change }
 import ./groups { Fragment }
 import ./paths { adds_link, are_connected }
@@ -9,11 +9,14 @@ const byte_order_mark = "\u{feff}"
 pub type Action = join | cut
 pub data Edit { action: Action, a: Fragment, b: Fragment }
 
+pub type Instruction = make(Edit) | want(CellId)
+
 pub type Refusal =
   | unfinished_line
   | not_an_edit
   | bad_name(NameProblem)
   | no_such_link
+  | not_a_request
   | no_such_cell(word: Text)
   | retired(CellId)
   | published(CellId)
@@ -24,6 +27,7 @@ pub fn Refusal.message(self) -> Text {
     :not_an_edit => "expected join or cut, and then two fragments"
     :bad_name(problem) => problem.message()
     :no_such_link => "there's no link between those fragments"
+    :not_a_request => "expected want, and then one cell"
     :no_such_cell(word) => "there's no cell {word}"
     :retired(cell) => "cell {cell} has been retired"
     :published(cell) => "cell {cell} has already been published"
@@ -31,13 +35,33 @@ pub fn Refusal.message(self) -> Text {
 }
 
 // Returns none for a blank line or a comment. `raw_line` includes its line ending.
-pub fn parse(raw_line: [u8], brain: Brain) -> Edit? {
+pub fn parse(raw_line: [u8], brain: Brain) -> Instruction? {
   line = raw_line.strip_prefix(byte_order_mark) else raw_line
   if line.trim().is_empty() or line.trim().starts_with("#") { return none }
 
   // What's left of "join 12 34" may be "join 12 3", which is a different edit.
   if not line.ends_with("\n") { fail Refusal.unfinished_line }
 
+  if line.words().first() == "want" {
+    :want(parse_request(line))
+  } else {
+    :make(parse_edit(line, brain))
+  }
+}
+
+// An identifier has to be written as the events write it, so "02" isn't one.
+fn parse_request(line: [u8]) -> CellId {
+  words = line.words().list()
+  [_, spelling] = words else fail Refusal.not_a_request
+  word = spelling.utf8_lossy()
+  if word.to_int() is some(number) and CellId.of(number) is some(cell) and word == "{cell}" {
+    return cell
+  }
+
+  fail Refusal.no_such_cell(word)
+}
+
+fn parse_edit(line: [u8], brain: Brain) -> Edit {
   text = line.utf8() else fail Refusal.not_an_edit
   words = text.words().list()
   [verb, first, second] = words else fail Refusal.not_an_edit

@@ -8,6 +8,7 @@ pub type Event =
   | start(Start)
   | resumed(Resumed)
   | edited(Edited)
+  | wanted(Wanted)
   | refused(Refused)
   | shape(Shape)
   | failed(Failed)
@@ -22,6 +23,9 @@ pub data Resumed { line: Size, owed: List<CellId> }
 
 // The edit on this line of the input was applied. Both lists are empty if it changed no cell.
 pub data Edited { line: Size, retired: List<CellId>, created: List<CellId> }
+
+// This line of the input asked for the cell's shape, which is now owed.
+pub data Wanted { line: Size, cell: CellId }
 
 pub data Refused { line: Size, reason: Text }
 

@@ -5,7 +5,7 @@ import system
 import tasks
 import ./cells { CellId }
 import ./edits
-import ./events { Edited, Event, Failed, Refused, Resumed, Start }
+import ./events { Edited, Event, Failed, Refused, Resumed, Start, Wanted }
 import ./helpers { Answer, Helpers }
 import ./progress { History, Progress }
 import ./tracker { Tracker }
@@ -49,6 +49,7 @@ pub fn run(
 ) -> Problems {
   // The tracker's and the helpers' rules can't be got round by calling them from somewhere else.
   claim never uses Tracker.apply except [Follower.apply_line]
+  claim never uses Tracker.want except [Follower.apply_line]
   claim never uses Helpers.cancel except [Follower.apply_line]
   claim never uses Helpers.start except [Follower.work_on_shapes]
   claim never uses Tracker.put_back except [Follower.work_on_shapes]
@@ -346,7 +347,7 @@ fn Follower.apply_line(edit self) -> Event? {
   }
 
   // The edit that was parsed is the only one applied, and only the tracker can refuse it.
-  claim after edits.parse(_, _) returned some(parsed) { Tracker.apply(next: parsed) called }
+  claim after edits.parse(_, _) returned some(:make(parsed)) { Tracker.apply(next: parsed) called }
   claim Tracker.apply.calls.size <= 1
   claim (result is some(:edited(_))) == (Tracker.apply returned _)
 
@@ -355,16 +356,25 @@ fn Follower.apply_line(edit self) -> Event? {
     last Tracker.apply returned change
       and edited.retired == change.retired
       and edited.created == change.created
+  } else if result is some(:wanted(wanted)) {
+    Tracker.want(cell: wanted.cell) returned _
   } else {
     identical(@state, old @state)
   }
 
   line = @input.number
   {
-    next = try edits.parse(@input.line_with_ending(), @state.brain)
-    change = @state.apply(next, Clock.monotonic())
-    for cell in change.retired { @pool.cancel(cell) }
-    Event.edited(Edited { line, retired: change.retired, created: change.created })
+    match try edits.parse(@input.line_with_ending(), @state.brain) {
+      :make(next) => {
+        change = @state.apply(next, Clock.monotonic())
+        for cell in change.retired { @pool.cancel(cell) }
+        Event.edited(Edited { line, retired: change.retired, created: change.created })
+      }
+      :want(cell) => {
+        @state.want(cell, Clock.monotonic())
+        Event.wanted(Wanted { line, cell })
+      }
+    }
   } catch refusal {
     @problems.refused_edits += 1
     Event.refused(Refused { line, reason: refusal.message() })

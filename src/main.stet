@@ -13,7 +13,7 @@ import ./schedule { Policy }
 import ./tables { Brain }
 import ./tracker { Tracker }
 
-// Applies proofreaders' edits to cells, and publishes the shapes of those that changed.
+// Applies proofreaders' edits to cells, and publishes the shapes of changed or wanted cells.
 data Options {
   folder: cli.File,          // where fragments.csv, links.csv and contacts.csv are
   helper: cli.Setting,       // the program that makes a cell's shape

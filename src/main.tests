@@ -1005,3 +1005,149 @@ test "a state that's damaged or can't be used is refused" {
     expect run.exit_code == 2 and run.stdout == "" and run.stderr.contains("links.csv")
   })
 }
+
+// Cell 1 is the chain a-b-c, cell 2 is d, and cell 3 is e.
+fn with_chain(scene: fn()) {
+  with_helper(
+    () => echo(),
+    () => {
+      Exec.register("false", Script { code: 1 })
+      write_file("brain/fragments.csv", "fragment\na\nb\nc\nd\ne\n")
+      write_file("brain/links.csv", "a,b\na,b\nb,c\n")
+      write_file("brain/contacts.csv", "pre,post\na,b\nc,d\nd,a\ne,a\n")
+      scene()
+    },
+  )
+}
+
+const one_echo = "brain --helper echo --jobs 1"
+
+const chain_cells = lines([
+  `{"event":"start","cell":1,"fragments":["a","b","c"]}`,
+  `{"event":"start","cell":2,"fragments":["d"]}`,
+  `{"event":"start","cell":3,"fragments":["e"]}`,
+])
+
+// What `cut a b` leads to.
+const chain_halves = lines([
+  `{"event":"shape","cell":4,"fragments":["a"],"parents":[1],"ancestors":[1],`
+    + `"outputs":[{"cell":5,"contacts":1}],`
+    + `"inputs":[{"cell":2,"contacts":1},{"cell":3,"contacts":1}],"shape":"4\n"}`,
+  `{"event":"shape","cell":5,"fragments":["b","c"],"parents":[1],"ancestors":[1],`
+    + `"outputs":[{"cell":2,"contacts":1}],"inputs":[{"cell":4,"contacts":1}],"shape":"5\n"}`,
+])
+
+// What `join c d` or `join a d` leads to.
+const chain_with_d = lines([
+  `{"event":"shape","cell":4,"fragments":["a","b","c","d"],"parents":[1,2],"ancestors":[1,2],`
+    + `"outputs":[{"cell":4,"contacts":3}],`
+    + `"inputs":[{"cell":3,"contacts":1},{"cell":4,"contacts":3}],"shape":"4\n"}`,
+])
+
+test "a wanted starting cell gets a shape, with no parents or ancestors" {
+  with_chain(() => {
+    stdout = chain_cells + lines([
+      `{"event":"wanted","line":1,"cell":1}`,
+      `{"event":"shape","cell":1,"fragments":["a","b","c"],"parents":[],"ancestors":[],`
+        + `"outputs":[{"cell":1,"contacts":1},{"cell":2,"contacts":1}],`
+        + `"inputs":[{"cell":1,"contacts":1},{"cell":2,"contacts":1},{"cell":3,"contacts":1}],`
+        + `"shape":"1\n"}`,
+    ])
+
+    expect run_command(one_echo, input: "want 1\n") == CommandResult { stdout }
+  })
+}
+
+test "a cell that's wanted twice gets one shape, which counts its current partners" {
+  with_chain(() => {
+    stdout = chain_cells + lines([
+      `{"event":"wanted","line":2,"cell":2}`,
+      `{"event":"wanted","line":3,"cell":3}`,
+      `{"event":"wanted","line":4,"cell":3}`,
+      `{"event":"edited","line":5,"retired":[1],"created":[4,5]}`,
+      `{"event":"shape","cell":2,"fragments":["d"],"parents":[],"ancestors":[],`
+        + `"outputs":[{"cell":4,"contacts":1}],"inputs":[{"cell":5,"contacts":1}],"shape":"2\n"}`,
+      `{"event":"shape","cell":3,"fragments":["e"],"parents":[],"ancestors":[],`
+        + `"outputs":[{"cell":4,"contacts":1}],"inputs":[],"shape":"3\n"}`,
+    ])
+
+    expect run_command(one_echo, input: "# partners\n want\t2 \r\nwant 3\nwant 3\ncut a b\n")
+      == CommandResult { stdout: stdout + chain_halves }
+  })
+}
+
+test "an edit retires a wanted cell, and a new cell that's wanted gets one shape" {
+  with_chain(() => {
+    stdout = chain_cells + lines([
+      `{"event":"wanted","line":1,"cell":2}`,
+      `{"event":"edited","line":2,"retired":[1,2],"created":[4]}`,
+      `{"event":"wanted","line":3,"cell":4}`,
+    ])
+
+    expect run_command(one_echo, input: "want 2\njoin c d\nwant 4\n")
+      == CommandResult { stdout: stdout + chain_with_d }
+  })
+}
+
+test "a request that can't be met is refused" {
+  with_chain(() => {
+    stdout = chain_cells + lines([
+      `{"event":"edited","line":1,"retired":[1],"created":[4,5]}`,
+      `{"event":"refused","line":2,"reason":"cell 1 has been retired"}`,
+      `{"event":"refused","line":3,"reason":"there's no cell 6"}`,
+      `{"event":"refused","line":4,"reason":"there's no cell 02"}`,
+      `{"event":"refused","line":5,"reason":"there's no cell d"}`,
+      `{"event":"refused","line":6,"reason":"expected want, and then one cell"}`,
+      `{"event":"refused","line":7,"reason":"expected want, and then one cell"}`,
+      `{"event":"refused","line":8,"reason":"the input ended in the middle of this line"}`,
+    ])
+
+    input = "cut a b\nwant 1\nwant 6\nwant 02\nwant d\nwant\nwant 2 3\nwant 2"
+    expect run_command(one_echo, input: input) == CommandResult {
+      exit_code: 1,
+      stdout: stdout + chain_halves,
+      stderr: "follower: edits refused: 7, shapes failed: 0\n",
+    }
+  })
+}
+
+test "a wanted starting cell stays owed across restarts, until it's published or retired" {
+  with_chain(() => {
+    log = "want 2\nwant 3\n"
+    expect run_command("brain --helper false --jobs 1 --attempts 1 --state kept", input: log)
+      == CommandResult {
+        exit_code: 1,
+        stdout: chain_cells + lines([
+          `{"event":"wanted","line":1,"cell":2}`,
+          `{"event":"wanted","line":2,"cell":3}`,
+          `{"event":"failed","cell":2,"reason":"the helper exited with code 1"}`,
+          `{"event":"failed","cell":3,"reason":"the helper exited with code 1"}`,
+        ]),
+        stderr: "follower: edits refused: 0, shapes failed: 2\n",
+      }
+
+    stdout = lines([
+      `{"event":"resumed","line":2,"owed":[2,3]}`,
+      `{"event":"edited","line":3,"retired":[1,2],"created":[4]}`,
+      `{"event":"shape","cell":3,"fragments":["e"],"parents":[],"ancestors":[],`
+        + `"outputs":[{"cell":4,"contacts":1}],"inputs":[],"shape":"3\n"}`,
+    ])
+
+    expect run_command("{one_echo} --state kept", input: "{log}join a d\n")
+      == CommandResult { stdout: stdout + chain_with_d }
+
+    expect run_command("{one_echo} --state kept", input: "{log}join a d\ncut a d\n")
+      == CommandResult {
+        stdout: lines([
+          `{"event":"resumed","line":3,"owed":[]}`,
+          `{"event":"edited","line":4,"retired":[4],"created":[5,6]}`,
+          `{"event":"shape","cell":5,"fragments":["a","b","c"],"parents":[4],"ancestors":[1,2,4],`
+            + `"outputs":[{"cell":5,"contacts":1},{"cell":6,"contacts":1}],`
+            + `"inputs":[{"cell":3,"contacts":1},{"cell":5,"contacts":1},{"cell":6,"contacts":1}],`
+            + `"shape":"5\n"}`,
+          `{"event":"shape","cell":6,"fragments":["d"],"parents":[4],"ancestors":[1,2,4],`
+            + `"outputs":[{"cell":5,"contacts":1}],"inputs":[{"cell":5,"contacts":1}],"shape":"6\n"}`,
+        ]),
+      }
+  })
+}

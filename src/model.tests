@@ -132,6 +132,7 @@ pub fn Model.check_output(self, printed: [Event]) {
         current.extend(edited.created)
         owed.extend(edited.created)
       }
+      :wanted(wanted) => _ = owed.add(wanted.cell)
       :shape(shape) => {
         expect owed.swap_remove(shape.cell)
         @check_shape(shape, current)

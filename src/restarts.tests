@@ -81,7 +81,7 @@ pub fn Subscriber.check_run(
       :start(_) => expect printed[..at].all(earlier => earlier is :start(_))
       :resumed(_) => expect at == 0
       :edited(edited) => @retired.extend(edited.retired)
-      :refused(_) => {}
+      :wanted(_) | :refused(_) => {}
       :shape(shape) => {
         expect @owed_after(model, line).has(shape.cell) and not @retired.has(shape.cell)
         model.check_shape(shape, current_after(model, line))
