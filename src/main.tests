@@ -382,8 +382,8 @@ table Pause | time: Duration {
 }
 
 // A flip cuts the link if it's there, and makes it otherwise. The others may do nothing or be
-// refused.
-type Verb = flip | join | cut | snip
+// refused. A want is for the cell that `a` is in, and a guess is a request for any identifier.
+type Verb = flip | join | cut | snip | want | guess
 
 type Position = Int where 0 <= it < 6
 data Step { verb: Verb, a: Position, b: Position, then: Pause }
@@ -391,6 +391,12 @@ type Steps = List<Step> where it.size <= 20
 
 // Applies the step to the model, and returns its line.
 fn Step.make(self, edit expected: Model, now: Duration) -> Text {
+  if @verb is :want | :guess {
+    cell: Size = if @verb is :want { expected.cell_of(@a).id } else { @a + @b }
+    expected.want(cell, now)
+    return "want {cell}\n"
+  }
+
   flipped = if expected.has_link(@a, @b) { Verb.cut } else { Verb.join }
   verb = if @verb is :flip { flipped } else { @verb }
   expected.apply(verb.name, @a, @b, now)
@@ -528,9 +534,9 @@ fn check_run(steps: [Step], plans: Plans, room: Room = :plenty) -> List<Run> {
       input_ended = Workshop.now()
       exit_code = finish(process)
       printed = events_in(process.stdout())
-      expected.check_output(printed)
+      debts = expected.check_output(printed)
       places = min(room.jobs, room.files)
-      History { model: expected, runs: Workshop.runs, input_ended, places }.check(printed)
+      History { model: expected, debts, runs: Workshop.runs, input_ended, places }.check()
       expect exit_code == Int(printed.any(event => event is :refused(_) | :failed(_)))
 
       // A shortage is mentioned once, and each try for room takes a helper's end.
@@ -869,6 +875,7 @@ test "any write may be cut short, find the disk full, or be the last before a ki
       for (a, b) in [(3, 4), (3, 5)] {
         process = series.start("{keeping} --jobs 1 --timeout 1m")  // A helper may hang.
         process.type_text(series.add(Step { verb: :flip, a, b, then: :no_pause }))
+        process.type_text(series.add(Step { verb: :want, a: 0, b: 0, then: :no_pause }))
 
         // These faults can also refuse a write in place, which comes just after a print. The test
         // above has a disk that's merely full, and there nothing may be repeated.
@@ -881,7 +888,7 @@ test "any write may be cut short, find the disk full, or be the last before a ki
 }
 
 test "a power cut or a failing disk can cost repeats or the whole state, but never an event" {
-  log = "cut d e\njoin d f\n"
+  log = "cut d e\nwant 1\njoin d f\n"
   with_brain(() => {
     command = "{keeping} --jobs 1 --timeout 1m"
     earlier = simulate(() => {
@@ -1149,5 +1156,53 @@ test "a wanted starting cell stays owed across restarts, until it's published or
             + `"outputs":[{"cell":5,"contacts":1}],"inputs":[{"cell":5,"contacts":1}],"shape":"6\n"}`,
         ]),
       }
+  })
+}
+
+test "a cell that failed has all its attempts when it's wanted, and none more while it's owed" {
+  want = Step { verb: :want, a: 0, b: 0, then: :helper }
+  broken = Plan { work: :quick, is_broken: true }
+
+  // It fails at 18 s and is published at 38 s, so only the request at 20 s changes anything.
+  runs = check_run(
+    [Step { verb: :join, a: 0, b: 3, then: :helper }, want, want, want, want],
+    [broken, broken, broken, Plan { work: :quick }],
+  )
+
+  expect runs.map(run => (run.cell, run.started)) == [(4, 5s), (4, 13s), (4, 25s), (4, 33s)]
+}
+
+test "an edit restarts a wanted cell's wait, and stops its helper by retiring it" {
+  runs = check_run(
+    [
+      Step { verb: :want, a: 0, b: 0, then: :short },
+      Step { verb: :cut, a: 0, b: 1, then: :helper },
+      Step { verb: :join, a: 0, b: 3, then: :helper },
+    ],
+    [Plan { work: :slow }],
+  )
+
+  expect runs.map(run => (run.cell, run.started)) == [(1, 9999ms), (4, 19_999ms)]
+  expect runs[0].told_to_stop == 14_999ms
+}
+
+test "a published shape isn't made again, in that run or a later one" {
+  (first, cell) = each(("join a d", 4), ("want 2", 2))
+  command = each(usual, keeping)
+  refusal = events.Refused { line: 2, reason: "cell {cell} has already been published" }
+  with_brain(() => {
+    process = start_command(command)
+    process.type_text("{first}\n")
+    pass(1m)
+    process.type_text("want {cell}\n")
+    expect finish(process) == 1 and events_in(process.stdout()).last() == :refused(refusal)
+
+    if command == keeping {
+      later = run_command(keeping, input: "{first}\nwant {cell}\nwant {cell}\n")
+      expect events_in(later.stdout)
+        == [resumed(2), :refused(events.Refused { ..refusal, line: 3 })]
+    }
+
+    expect requests() == "{cell}"
   })
 }

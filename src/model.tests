@@ -1,7 +1,7 @@
 // A slow, plain version of the rules for cells, to check the follower's output against. It's
 // written from SPEC.md and NOTES.md, and shares nothing with the program but the types of its
 // events.
-import ./events { Connection, Edited, Event, Refused, Shape, Start }
+import ./events { Connection, Edited, Event, Refused, Shape, Start, Wanted }
 
 // The brain in main.tests.
 pub const names: List<Text> = ["a", "b", "c", "d", "e", "f"]
@@ -20,12 +20,21 @@ pub data Cell {
 
 pub fn Cell.is_starting_cell(self) -> Bool { @parents.is_empty() }
 
+// A cell was owed a shape from when it was made, or was wanted while it wasn't owed one.
+pub data Debt {
+  cell: Cell,
+  since: Duration,
+  renewed_at: Duration = forever,  // When the cell's next debt began.
+  outcome: Event? = none,          // Its `shape` or `failed`.
+}
+
 pub data Model {
   links: List<(Int, Int)>,
   cells: List<Cell> = [],
-  // All that should be printed, apart from what becomes of each shape.
+  // All that should be printed, apart from what becomes of each shape. See `expected_event` too.
   reports: List<Event> = [],
   line: Size = 0,
+  line_times: List<Duration> = [],
 }
 
 pub fn Model.new() -> Model {
@@ -51,7 +60,7 @@ fn Model.connected_to(self, start: Int) -> List<Text> {
   reached.keys().sorted().map(fragment => copy names[fragment])
 }
 
-fn Model.cell_of(self, fragment: Int) -> Cell {
+pub fn Model.cell_of(self, fragment: Int) -> Cell {
   @cells.first_where(cell => cell.retired_at == forever and cell.fragments.has(names[fragment]))
     else panic("every fragment has a cell")
 }
@@ -67,6 +76,7 @@ fn refusal(verb: Str, a: Int, b: Int, is_linked: Bool) -> Text? {
 
 pub fn Model.apply(edit self, verb: Str, a: Int, b: Int, now: Duration) {
   @line += 1
+  @line_times.push(now)
   if refusal(verb, a, b, @has_link(a, b)) is some(reason) {
     @reports.push(:refused(Refused { line: @line, reason }))
     return
@@ -95,6 +105,23 @@ pub fn Model.apply(edit self, verb: Str, a: Int, b: Int, now: Duration) {
   @reports.push(:edited(Edited { line: @line, retired, created }))
 }
 
+pub fn Model.want(edit self, id: Size, now: Duration) {
+  @line += 1
+  @line_times.push(now)
+  @reports.push(match @cells.first_where(cell => cell.id == id) {
+    some(cell) if cell.retired_at == forever => :wanted(Wanted { line: @line, cell: id })
+    some(_) => :refused(Refused { line: @line, reason: "cell {id} has been retired" })
+    none => :refused(Refused { line: @line, reason: "there's no cell {id}" })
+  })
+}
+
+// A request's event also depends on the shapes that were printed before it.
+pub fn expected_event(report: Event, published: Set<Size>) -> Event {
+  :wanted(wanted) = report else return report
+  if not published.has(wanted.cell) { return report }
+  :refused(Refused { line: wanted.line, reason: "cell {wanted.cell} has already been published" })
+}
+
 fn contacts_between(from: Cell, to: Cell) -> Int {
   contact_rows.count(
     ((pre, post)) => from.fragments.has(names[pre]) and to.fragments.has(names[post])
@@ -118,12 +145,25 @@ pub fn Model.check_shape(self, shape: Shape, current: [Size]) {
   expect shape.inputs == inputs.filter(each => each.contacts > 0)
 }
 
-// Reads the output in order, as a user would.
-pub fn Model.check_output(self, printed: [Event]) {
-  expect printed.filter(event => event is not :shape(_) | :failed(_)) == @reports
+fn Model.debt(self, cell: Size, line: Size) -> Debt {
+  Debt { cell: @cells[cell - 1], since: @line_times[line - 1] }
+}
 
-  var current = List<Size>(), owed = Set<Size>()
+fn pay(edit debts: List<Debt>, cell: Size, outcome: Event) {
+  edit debt = debts.last_where(each => each.cell.id == cell) else panic("the cell was owed")
+  debt.outcome = outcome
+}
+
+// Reads the output in order, as a user would, and returns the debts that it shows.
+pub fn Model.check_output(self, printed: [Event]) -> List<Debt> {
+  var current = List<Size>(), owed = Set<Size>(), published = Set<Size>()
+  var debts = List<Debt>(), reported = 0
   for event in printed {
+    if event is not :shape(_) | :failed(_) {
+      expect @reports.get(reported) is some(report) and event == expected_event(report, published)
+      reported += 1
+    }
+
     match event {
       :start(start) => current.push(start.cell)
       :edited(edited) => {
@@ -131,16 +171,29 @@ pub fn Model.check_output(self, printed: [Event]) {
         owed.retain(cell => not edited.retired.has(cell))
         current.extend(edited.created)
         owed.extend(edited.created)
+        for cell in edited.created { debts.push(@debt(cell, edited.line)) }
       }
-      :wanted(wanted) => _ = owed.add(wanted.cell)
+      :wanted(wanted) => if owed.add(wanted.cell) {
+        debt = @debt(wanted.cell, wanted.line)
+        if edit debts.last_where(each => each.cell.id == wanted.cell) is some(earlier) {
+          earlier.renewed_at = debt.since
+        }
+
+        debts.push(debt)
+      }
       :shape(shape) => {
-        expect owed.swap_remove(shape.cell)
+        expect owed.swap_remove(shape.cell) and published.add(shape.cell)
         @check_shape(shape, current)
+        pay(edit debts, shape.cell, event)
       }
-      :failed(failed) => expect owed.swap_remove(failed.cell)
+      :failed(failed) => {
+        expect owed.swap_remove(failed.cell)
+        pay(edit debts, failed.cell, event)
+      }
       :refused(_) | :resumed(_) => {}
     }
   }
 
-  expect owed.is_empty()
+  expect reported == @reports.size and owed.is_empty()
+  debts
 }

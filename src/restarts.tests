@@ -1,7 +1,7 @@
 // Checks the output of several runs on one state, as someone who reads it all would. It's written
 // from the rules in NOTES.md, and knows nothing of what's saved.
 import ./events { Event }
-import ./model { Model }
+import ./model { Model, expected_event }
 
 pub data Subscriber {
   has_started: Bool = false,
@@ -16,6 +16,7 @@ pub data Subscriber {
 fn line_of(event: Event) -> Size? {
   match event {
     :edited(edited) => edited.line
+    :wanted(wanted) => wanted.line
     :refused(refused) => refused.line
     else => none
   }
@@ -34,9 +35,16 @@ fn current_after(model: Model, line: Size) -> List<Size> {
   current
 }
 
+fn is_wanted_by(model: Model, line: Size, cell: Size) -> Bool {
+  model.reports.any(
+    event => event is :wanted(wanted) and wanted.cell == cell and wanted.line <= line
+  )
+}
+
 fn Subscriber.owed_after(self, model: Model, line: Size) -> List<Size> {
   current_after(model, line)
-    .filter(cell => not model.cells[cell - 1].is_starting_cell() and not @published.has(cell))
+    .filter(cell => not model.cells[cell - 1].is_starting_cell() or is_wanted_by(model, line, cell))
+    .filter(cell => not @published.has(cell))
 }
 
 // Returns the line that the run carries on after.
@@ -73,7 +81,8 @@ pub fn Subscriber.check_run(
   for at, event in printed {
     if line_of(event) is not none {
       line += 1
-      expect model.reports.first_where(report => line_of(report) == line) == event
+      expect model.reports.first_where(each => line_of(each) == line) is some(report)
+        and event == expected_event(report, @published)
       @last_line = max(@last_line, line)
     }
 

@@ -1,7 +1,6 @@
 // Checks when each helper was started and stopped, against README.md and NOTES.md. Two things that
 // happen at the very same time may go in either order.
-import ./events { Event }
-import ./model { Cell, Model }
+import ./model { Cell, Debt, Model }
 
 pub const attempts = 2
 pub const settle = 5s
@@ -26,6 +25,7 @@ pub data Run {
 
 pub data History {
   model: Model,
+  debts: List<Debt>,
   runs: List<Run>,
   input_ended: Duration,
   places: Int,  // How many helpers both --jobs and the limit on open files allow at once.
@@ -33,7 +33,14 @@ pub data History {
 
 fn Run.is_running(self, time: Duration) -> Bool { @started <= time < @ended }
 
-fn History.runs_of(self, cell: Cell) -> List<Run> { @runs.filter(run => run.cell == cell.id) }
+fn History.runs_for(self, debt: Debt) -> List<Run> {
+  @runs.filter(run => run.cell == debt.cell.id and debt.since <= run.started < debt.renewed_at)
+}
+
+// The times at which the wait to settle began, or began again.
+fn waits_of(debt: Debt) -> List<Duration> {
+  [debt.since] + debt.cell.edited_at.filter(edited => edited > debt.since)
+}
 
 // Returns the time by which the follower has seen what happened at `time`.
 fn History.noticed_by(self, time: Duration) -> Duration {
@@ -48,10 +55,10 @@ fn History.due(self, last_edit: Duration, last_failure: Duration?) -> Duration {
 
 // Returns when the cell falls due, if it's waiting for a helper once all that happens at `time`
 // has.
-fn History.waiting_until(self, cell: Cell, time: Duration) -> Duration? {
-  if cell.is_starting_cell() or cell.retired_at <= time { return none }
-  last_edit = try cell.edited_at.filter(edited => edited <= time).last()
-  tried = @runs_of(cell).filter(run => run.started <= time)
+fn History.waiting_until(self, debt: Debt, time: Duration) -> Duration? {
+  if debt.cell.retired_at <= time { return none }
+  last_edit = try waits_of(debt).filter(began => began <= time).last()
+  tried = @runs_for(debt).filter(run => run.started <= time)
   if tried.size == attempts or tried.any(run => run.is_running(time) or run.has_answered) {
     return none
   }
@@ -59,17 +66,17 @@ fn History.waiting_until(self, cell: Cell, time: Duration) -> Duration? {
   @due(last_edit, tried.last().map(run => @noticed_by(run.ended)))
 }
 
-fn History.check_request(self, cell: Cell, run: Run, earlier: [Run]) {
-  expect not cell.is_starting_cell() and run.started <= cell.retired_at
-  expect run.fragments == cell.fragments
+fn History.check_request(self, debt: Debt, run: Run, earlier: [Run]) {
+  expect run.started <= debt.cell.retired_at
+  expect run.fragments == debt.cell.fragments
   expect earlier.size < attempts and not earlier.any(failure => failure.has_answered)
   expect @runs.count(other => other.is_running(run.started)) <= @places
 
   // It isn't early, and hasn't gone ahead of a cell that was due before it.
-  last_edit = cell.edited_at.filter(edited => edited < run.started).last() else cell.edited_at[0]
+  last_edit = waits_of(debt).filter(began => began < run.started).last() else debt.since
   due = @due(last_edit, earlier.last()?.ended)
   expect run.started >= due
-  expect @model.cells.all(other => (@waiting_until(other, run.started) else forever) >= due)
+  expect @debts.all(other => (@waiting_until(other, run.started) else forever) >= due)
 }
 
 // A helper is stopped as soon as its cell vanishes or it prints too much, and for no other reason.
@@ -85,25 +92,24 @@ fn History.check_stop(self, cell: Cell, run: Run) {
 
 // No cell that's due is left waiting while there's room for another helper.
 fn History.check_nothing_is_late(self) {
-  edit_times = @model.cells.flat_map(cell => copy cell.edited_at)
-  changes = edit_times + @runs.map(run => @noticed_by(run.ended)) + [@input_ended]
+  changes = @model.line_times + @runs.map(run => @noticed_by(run.ended)) + [@input_ended]
   for change in changes {
     for wait in [0s, settle, retry_delay] {
       time = @noticed_by(change + wait)
       if @runs.count(run => run.is_running(time)) >= @places { continue }
-      expect @model.cells.all(cell => (@waiting_until(cell, time) else forever) > time)
+      expect @debts.all(debt => (@waiting_until(debt, time) else forever) > time)
     }
   }
 }
 
 // A cell is published if a helper succeeded while it was current, and fails if all its attempts
 // did.
-fn History.check_outcome(self, cell: Cell, printed: [Event]) {
-  is_published = printed.any(event => event is :shape(shape) and shape.cell == cell.id)
-  is_failed = printed.any(event => event is :failed(failed) and failed.cell == cell.id)
-  tried = @runs_of(cell)
-  if tried.last() is some(last) and last.ended <= cell.retired_at {
-    if last.ended == cell.retired_at and not is_published and not is_failed { return }
+fn History.check_outcome(self, debt: Debt) {
+  is_published = debt.outcome is some(:shape(_))
+  is_failed = debt.outcome is some(:failed(_))
+  tried = @runs_for(debt)
+  if tried.last() is some(last) and last.ended <= debt.cell.retired_at {
+    if last.ended == debt.cell.retired_at and not is_published and not is_failed { return }
     expect is_published == last.has_answered
     expect is_failed == (tried.size == attempts and not last.has_answered)
   } else {
@@ -111,15 +117,17 @@ fn History.check_outcome(self, cell: Cell, printed: [Event]) {
   }
 }
 
-pub fn History.check(self, printed: [Event]) {
-  for cell in @model.cells {
-    tried = @runs_of(cell)
+pub fn History.check(self) {
+  // No helper ran for a cell that wasn't owed a shape.
+  expect @debts.sum(debt => @runs_for(debt).size) == @runs.size
+  for debt in @debts {
+    tried = @runs_for(debt)
     for at, run in tried {
-      @check_request(cell, run, tried[..at])
-      @check_stop(cell, run)
+      @check_request(debt, run, tried[..at])
+      @check_stop(debt.cell, run)
     }
 
-    @check_outcome(cell, printed)
+    @check_outcome(debt)
   }
 
   @check_nothing_is_late()
