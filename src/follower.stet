@@ -351,13 +351,19 @@ fn Follower.apply_line(edit self) -> Event? {
   claim Tracker.apply.calls.size <= 1
   claim (result is some(:edited(_))) == (Tracker.apply returned _)
 
+  // The same goes for a request, which changes no cell, link or contact.
+  claim after edits.parse(_, _) returned some(:want(parsed)) { Tracker.want(cell: parsed) called }
+  claim Tracker.want.calls.size <= 1
+  claim (result is some(:wanted(_))) == (Tracker.want returned _)
+  claim if result is not some(:edited(_)) { identical(@state.brain, old @state.brain) }
+
   // What's reported is what was done.
   claim if result is some(:edited(edited)) {
     last Tracker.apply returned change
       and edited.retired == change.retired
       and edited.created == change.created
   } else if result is some(:wanted(wanted)) {
-    Tracker.want(cell: wanted.cell) returned _
+    Tracker.want(cell: wanted.cell) returned _ and @state.is_owed(wanted.cell)
   } else {
     identical(@state, old @state)
   }

@@ -14,16 +14,22 @@ pub type Tracker {
 }
   // A retired cell is never owed a shape.
   claim every cell, _ in @schedule.jobs { @brain.cells.is_current(cell) }
+  // A published cell is never owed one again, so its shape is never requested again.
+  claim every cell in @published {
+    cell <= @brain.cells.last_id() and not @schedule.jobs.has(cell)
+  }
   // Nothing changes the contacts or the names, and only an edit changes the cells or the links.
   claim every method {
     identical(@brain.contacts, old @brain.contacts) and identical(@brain.names, old @brain.names)
   }
   claim every method { @schedule.policy == old @schedule.policy }
   claim every method except [apply] { identical(@brain, old @brain) }
+  claim every method except [want] { identical(@wanted, old @wanted) }
+  claim every method except [accept, resume] { identical(@published, old @published) }
 
 pub fn Tracker.new(take brain: Brain, policy: Policy) -> Tracker {
   claim identical(result.brain, old brain) and result.schedule.policy == policy
-  claim result.schedule.jobs.is_empty()
+  claim result.schedule.jobs.is_empty() and result.wanted.is_empty() and result.published.is_empty()
 
   Tracker { brain, schedule: Schedule.new(policy) }
 }
@@ -85,6 +91,21 @@ pub fn Tracker.apply(edit self, next: Edit, now: MonotonicTime) -> Change {
 
 // Has the cell owed a shape, as if it had just been made, unless it's owed one already.
 pub fn Tracker.want(edit self, cell: CellId, now: MonotonicTime) {
+  claim succeeds == (@brain.cells.is_current(cell) and not @published.has(cell))
+  claim if fails { identical(self, old self) }
+  claim has_same_other_jobs(@schedule, old @schedule, cell)
+  claim if succeeds {
+    @schedule.jobs.get(cell)
+      == ((old @schedule.jobs).get(cell) else Job { settles_at: now + @schedule.policy.settle })
+  }
+
+  // A restart goes by this.
+  claim if succeeds {
+    every other: CellId {
+      @wanted.has(other) == (other == cell or (old @wanted).has(other))
+    }
+  }
+
   if not (1 <= cell <= @brain.cells.last_id()) { fail Refusal.no_such_cell("{cell}") }
   if not @brain.cells.is_current(cell) { fail Refusal.retired(cell) }
   if @published.has(cell) { fail Refusal.published(cell) }
@@ -105,6 +126,9 @@ pub fn Tracker.resume(edit self, published: Set<CellId>, now: MonotonicTime) -> 
   }
 
   claim every _, job in @schedule.jobs { job == Job { settles_at: now + @schedule.policy.settle } }
+  claim every cell: CellId {
+    @published.has(cell) == (published.has(cell) and @brain.cells.is_current(cell))
+  }
 
   var owed = List<CellId>()
   for cell in 1..@brain.cells.last_id() + 1 {
@@ -162,6 +186,10 @@ pub fn Tracker.accept(edit self, cell: CellId, take shape: Text) -> Shape? {
       and @brain.cells.is_current(published.cell)
       and published.describes(@brain)
       and published.shape == old shape
+  }
+
+  claim every other: CellId {
+    @published.has(other) == ((old @published).has(other) or (other == cell and result is not none))
   }
 
   if not @is_owed(cell) { return none }

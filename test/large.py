@@ -20,7 +20,8 @@ write("fragments.csv", "fragment\n", range(FRAGMENTS))
 write("links.csv", "a,b\n", (f"{a},{b}" for a, b in sorted(links)))
 write("contacts.csv", "pre,post\n", (f"{a},{b}" for a, b in contacts))
 
-edits = []
+# Every other starting cell is wanted, and the edits then retire some of those.
+edits = [f"want {cell}" for cell in range(1, (FRAGMENTS - 2 * TRUNK) // 100 + 2, 2)]
 for twig in range(TRUNK, 2 * TRUNK):
     edits += [f"cut 0 {twig}", f"join {twig} 0"]
 for _ in range(300):
@@ -45,6 +46,9 @@ for event in map(json.loads, output.splitlines()):
         for cell in event["retired"]:
             del current[cell]
         current.update(dict.fromkeys(event["created"]))
+        continue
+    if event["event"] == "wanted":
+        current[event["cell"]] = None
         continue
     if event["event"] == "shape":
         assert current[event["cell"]] is None, "a cell is published once"

@@ -1,6 +1,6 @@
 #!/usr/bin/env python3
 """Checks --state with real kills, pipes and limits, and at a size that a simulation can't reach."""
-import contextlib, json, os, random, resource, shutil, signal, subprocess, time
+import contextlib, itertools, json, os, random, resource, shutil, signal, subprocess, time
 from subprocess import DEVNULL, PIPE
 
 rng = random.Random(1)
@@ -64,10 +64,11 @@ write("links.csv", "a,b\n")
 write("contacts.csv", "pre,post\n0,399\n")
 pairs = "".join(f"join {i} {i + 1}\n" for i in range(0, 400, 2))
 busy_log = pairs + "".join(f"cut {i} {i + 1}\n# note\njoin {i} {i + 1}\n" for i in range(0, 400, 2)) * 50
+wanting_log = "".join(f"want {cell}\n" * 20 for cell in range(1, 401)) + "join 0 1\nwant 401\n"
 
-for ending in [signal.SIGKILL, signal.SIGTERM]:
+for ending, log in itertools.product([signal.SIGKILL, signal.SIGTERM], [busy_log, wanting_log]):
     print(f"runs that get {ending.name} at any point lose nothing")
-    begin(busy_log)
+    begin(log)
     subscriber, code = Subscriber(), None
     while code != 0:
         process = start(bufsize=0)
