@@ -35,6 +35,18 @@ Standard input has an edit on each line: `join A B` adds a link, and `cut A B` r
 and those that begin with `#` are skipped. When the input ends, the remaining shapes are made without
 waiting to settle, and the program exits.
 
+A line can also be a request, `want CELL`, for the shape of a starting cell or of one that failed. That
+prints an event such as `{"event":"wanted","line":7,"cell":2}`. The cell is then owed a shape as if that
+line had made it: it waits to settle, has all its attempts, and later edits treat it like any other. If
+it's owed one already, nothing changes. A starting cell's shape has empty `parents` and `ancestors`.
+
+| A request is refused if | With a reason such as |
+|-|-|
+| `want` is followed by no word, or by several | `expected want, and then one cell` |
+| the word isn't an identifier given out so far, written as the events write it | `there's no cell 02` |
+| the cell is no longer current | `cell 1 has been retired` |
+| this run, or an earlier one on its state, has published the shape | `cell 4 has already been published` |
+
 A helper is run as `PROGRAM CELL`, with the cell's fragments on its standard input, one on each line.
 It prints the shape as UTF-8 text and exits with 0. If its cell vanishes or it prints too much, it gets
 SIGTERM, and SIGKILL within 2 seconds. But it's killed at once if part of its input is still to be sent,
@@ -65,10 +77,10 @@ that fewer helpers are running than `--jobs` allows. Each takes about four files
 to run more. If no other helper is running, the attempt has failed.
 
 ## What it prints
-Besides the events above, `refused` has the `line` and `reason` of an edit that couldn't be applied,
-and `failed` has the `cell` and `reason` of a shape whose attempts all failed. The run goes on after
-either. In a shape, `outputs` and `inputs` count the contacts to and from each cell that's current
-at that point in the output.
+Besides the events above, `refused` has the `line` and `reason` of an edit or a request that was
+turned down, and `failed` has the `cell` and `reason` of a shape whose attempts all failed. The run goes
+on after either. In a shape, `outputs` and `inputs` count the contacts to and from each cell that's
+current at that point in the output.
 
 It exits with 0 if all went well, 1 if it printed a `refused` or a `failed`, 2 if the options, tables,
 input, helper or state can't be used, and 3 if output was lost or the state couldn't be written.
@@ -87,9 +99,9 @@ in place of the `start` events, it prints one such as:
 
     {"event":"resumed","line":5,"owed":[6,7,8]}
 
-The lines up to `line` print nothing. `owed` has the changed cells that are current after that line and
-have no published shape, including those that failed. They start afresh, in that order, with all their
-attempts and a new wait to settle. All else goes on as if there had been one run.
+The lines up to `line` print nothing. `owed` has the changed or wanted cells that are current after that
+line and have no published shape, including those that failed. They start afresh, in that order, with all
+their attempts and a new wait to settle. All else goes on as if there had been one run.
 
 **A shape counts as published once it's written to standard output,** whether or not anything has read
 it. So do the other events. What a reader leaves in its pipe when it dies isn't printed again.
@@ -116,8 +128,8 @@ log's size in memory while it starts. Three million edits took 0.57 s to read wi
 0.63 s with one.
 
 ## What's proved and what's tested
-These are proved for any fragments, links, contacts and edits. The proofs are about calls that return,
-so they don't rule out a crash or a hang.
+These are proved for any fragments, links, contacts, edits and requests. The proofs are about calls that
+return, so they don't rule out a crash or a hang.
 
 **Cells**
 - Every fragment belongs to exactly one current cell. Two fragments are in the same cell exactly when
@@ -140,10 +152,19 @@ so they don't rule out a crash or a hang.
   direction. They leave out only the cells that have none.
 - No edit changes the contacts, and all current cells' counts add up to the number in the table.
 
-**Requests**
-- Every new cell is owed a shape, until an answer is accepted, its attempts have all failed or it's
-  retired, or a restart finds it published. A run doesn't finish while one is owed, unless an error or
-  a signal stops it.
+**Asking for a shape**
+- A `want` never changes any cell, link or contact, or when another cell's shape is requested.
+- Once its line has been parsed, it's refused just if its cell isn't current or has been published, and
+  then it changes nothing. The wording of the reason is only tested.
+- Otherwise the cell is owed a shape, with all its attempts and a whole wait to settle. If it was owed
+  one already, its attempts and its wait stay as they were.
+- Once a cell's shape has been accepted, or a restart has found it published, it's never owed one again
+  in that run.
+
+**Requests to helpers**
+- Every new or wanted cell is owed a shape, until an answer is accepted, its attempts have all failed or
+  it's retired, or a restart finds it published. A run doesn't finish while one is owed, unless an error
+  or a signal stops it.
 - An edit restarts the wait to settle for the cells at its two ends, and for no others. Only the end
   of the input cuts that wait short.
 - A helper is started only for a current cell that has waited to settle, and for any retry, and it's
@@ -155,15 +176,15 @@ so they don't rule out a crash or a hang.
 
 **Restarts**
 - A later run prints no event and starts no helper until the comparison of its input has passed.
-- After the replay, the cells that are owed are exactly the changed cells that are current and that the
-  state doesn't list as published. Each has all its attempts, and a whole wait to settle.
+- After the replay, the cells that are owed are exactly the changed or wanted cells that are current and
+  that the state doesn't list as published. Each has all its attempts, and a whole wait to settle.
 - The call that saves new lines comes before their events are printed, and the one that marks them as
   reported comes after. A shape is marked as published when its print has succeeded, and never sooner.
 
-**Where the proofs stop.** They begin at a parsed row or edit, a time that the event loop read, and
+**Where the proofs stop.** They begin at a parsed row or line, a time that the event loop read, and
 an answer that it was handed. They end at a call to print a line, or to start or cancel a helper. So
 these are only tested, on a simulated machine, against plain models and with real processes:
-- Reading the options, the tables and the edits, and how the starting cells are numbered.
+- Reading the options, the tables, the edits and the requests, and how the starting cells are numbered.
 - The JSON, the writing of it, and that nothing else is printed.
 - That the event loop wakes in time, passes on the right time, applies waiting edits first, and still
   serves its helpers while it's busy.
@@ -178,9 +199,9 @@ these are only tested, on a simulated machine, against plain models and with rea
   replaying the right lines. So the promises about several runs are only tested as a whole: against
   src/restarts.tests, with simulated kills, full disks and power cuts, and by test/restart.py.
 
-The widest of those tests draws edits, including refused ones, along with helpers that are slow, fail,
-print too much, answer after they're told to stop or never stop, on machines that may be short of open
-files. It checks each event against src/model.tests, and when each helper starts and stops against
-src/timing.tests.
+The widest of those tests draws edits and requests, including refused ones, along with helpers that are
+slow, fail, print too much, answer after they're told to stop or never stop, on machines that may be
+short of open files. It checks each event against src/model.tests, and when each helper starts and stops
+against src/timing.tests.
 
 That no more than `--jobs` helpers run, and only one for each cell, is checked at each start.
