@@ -153,7 +153,7 @@ return, so they don't rule out a crash or a hang.
 - No edit changes the contacts, and all current cells' counts add up to the number in the table.
 
 **Asking for a shape**
-- A `want` never changes any cell, link or contact, or when another cell's shape is requested.
+- A `want` never changes any cell, link or contact, or another cell's attempts or wait.
 - Once its line has been parsed, it's refused just if its cell isn't current or has been published, and
   then it changes nothing. The wording of the reason is only tested.
 - Otherwise the cell is owed a shape, with all its attempts and a whole wait to settle. If it was owed
