@@ -155,36 +155,41 @@ return, so they don't rule out a crash or a hang.
 **Asking for a shape**
 - A `want` never changes any cell, link or contact, or another cell's attempts or wait.
 - Once its line has been parsed, it's refused just if its cell isn't current or has been published, and
-  then it changes nothing. The wording of the reason is only tested.
+  then it changes nothing.
 - Otherwise the cell is owed a shape, with all its attempts and a whole wait to settle. If it was owed
   one already, its attempts and its wait stay as they were.
 - Once a cell's shape has been accepted, or a restart has found it published, it's never owed one again
   in that run.
 
-**Requests to helpers**
-- Every new or wanted cell is owed a shape, until an answer is accepted, its attempts have all failed or
-  it's retired, or a restart finds it published. A run doesn't finish while one is owed, unless an error
-  or a signal stops it.
+**Starting and stopping helpers**
+- A new or wanted cell stays owed a shape until it gets one, uses up its attempts, is retired, or is
+  found published at a restart. A run doesn't finish while a shape is owed, unless an error or a signal
+  stops it.
 - An edit restarts the wait to settle for the cells at its two ends, and for no others. Only the end
   of the input cuts that wait short.
-- A helper is started only for a current cell that has waited to settle, and for any retry, and it's
-  started with that cell's fragments. Of the cells that are ready, the one that fell due first goes
-  first.
-- If a start finds too many files open while another helper's end is still to be seen, the cell keeps
-  its attempts, and is due when it was before.
+- A helper is started only for a current cell that has waited to settle and, after a failure, has
+  waited for `--retry-delay`. Of the cells that are ready, the one that fell due first goes first.
+- The fragments chosen for a helper are just its cell's. Sending them is only tested.
+- If too many files are open to start a helper while another is running, the cell keeps its attempts
+  and its place.
 - The helpers that an edit cancels are exactly those of the cells that it retires.
 
 **Restarts**
 - A later run prints no event and starts no helper until the comparison of its input has passed.
 - After the replay, the cells that are owed are exactly the changed or wanted cells that are current and
   that the state doesn't list as published. Each has all its attempts, and a whole wait to settle.
-- The call that saves new lines comes before their events are printed, and the one that marks them as
-  reported comes after. A shape is marked as published when its print has succeeded, and never sooner.
+- Lines are saved before their events are printed, and marked as reported afterward. A shape is marked
+  as published once it has been printed, and never sooner. Only the order of those steps is proved. That
+  each step saves the right thing, and nothing early, is only tested.
 
-**Where the proofs stop.** They begin at a parsed row or line, a time that the event loop read, and
-an answer that it was handed. They end at a call to print a line, or to start or cancel a helper. So
-these are only tested, on a simulated machine, against plain models and with real processes:
-- Reading the options, the tables, the edits and the requests, and how the starting cells are numbered.
+**Where the proofs stop.** They cover what the follower decides, once it has a parsed row or line, the
+time, or a helper's answer. They end where it sends a shape to be printed, or asks for a helper to be
+started or stopped. So these are only tested, on a simulated machine, against plain models and with real
+processes:
+- Reading the options, the tables, the edits and the requests, passing them on unchanged, and how the
+  starting cells are numbered.
+- That each event other than a shape is printed, and says what happened. That includes the reasons, the
+  cell in `failed`, and the list in `resumed`.
 - The JSON, the writing of it, and that nothing else is printed.
 - That the event loop wakes in time, passes on the right time, applies waiting edits first, and still
   serves its helpers while it's busy.
