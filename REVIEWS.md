@@ -57,3 +57,76 @@ README.md or NOTES.md names each of these. I tried them, and each could hurt a u
 - A million joins, three million edits, a 300 MB line, and 8,000 requests beside a 200 MB shape.
 
 I didn't try a power cut, a full disk under the state, or a shortage of files or processes.
+
+## 2027-01-07, a second review, at bbc16f5
+I looked where the review above didn't, and found two more bugs. Neither loses data or gives a wrong
+cell or count. The code hasn't changed since that review, so its bug is still open.
+
+### Bug: with `--state` on a slow disk, a steady trickle of edits holds up every shape
+This sends about 45 joins a second, each of two fragments that no other edit touches. The disk that I
+had syncs in 0.05 ms and doesn't show the bug, so strace makes each sync take 30 ms, as a spinning or
+network disk may.
+
+    mkdir many
+    { echo fragment; seq 1000; } > many/fragments.csv
+    echo a,b > many/links.csv; echo pre,post > many/contacts.csv
+    for i in $(seq 300); do echo "join $i $((i + 500))"; sleep 0.02; done |
+      strace -f --seccomp-bpf -o /dev/null -e trace=fsync -e inject=fsync:delay_exit=30ms \
+        tmp/main many --helper echo --settle 1s --state kept |
+      awk '/"shape"/ { n++ } /"line":300,/ { print n + 0, "shapes before the last edit" }'
+
+**The right answer** is about 250, since each cell settles by itself after a second. Without `--state`,
+it's 253. NOTES.md lets input hold up the shapes if it "comes faster than it can be applied". But this
+input pauses after every line, and its `edited` events keep up with it.
+
+**The program printed** no shape before the last edit, in three runs of three, and gave no warning.
+- With 25 ms syncs and 50 edits a second, it published none of 4,500 cells in 90 s. They all came once
+  the input had ended.
+- With edits at random times, at the same average rate, it had published 297 of 1,500 after 30 s.
+- With 100 ms syncs, 10 edits a second were enough to hold up every shape.
+
+### Bug: a helper that's inside the state's folder can't be run
+
+    tmp/main example --helper example/helper.sh --state example < example/edits.txt
+
+**The right answer** is the two shapes in README.md, and exit code 0. A first run prints what a run
+without `--state` does, and NOTES.md says that other files in the state's folder are ignored. The only
+thing that README.md keeps out of that folder is a table that's a link.
+
+**The program printed** the `start` and `edited` events, and then exited with 2 and no shape:
+
+    Limits: denied running "example/helper.sh", which the program can write to. Move it out of …
+    follower: can't run example/helper.sh: access is denied
+
+So did `--state . --helper ./mesh`, and a helper that PATH finds in a subfolder of the state. The refusal
+only comes when the first shape falls due. With the helper outside the folder, the next run made both
+shapes.
+
+### For the owner to decide
+1. **`tail -F`, as README.md recommends, can spoil the state for good.** If the log is replaced by a
+   copy, as rsync and many editors do, tail sends it again from the top. With the log `join a d`,
+   `cut a d` in example/, cells 4 and 5 were retired, and 7 and 8 published in their place. Every restart
+   on the real log is then refused, for lacking line 3. Starting over goes back to 4 and 5, and will give
+   7 and 8 to other cells. The follower can't tell that this has happened, but README.md gives no warning.
+2. **"While the follower is idle, a power cut costs nothing" doesn't cover output to a file.** A trace
+   shows that the journal is synced and the output file never is. So a power cut could take a shape from
+   the file that the state lists as published, and `want` would refuse it. I saw only the trace.
+
+### What else I tried
+- 242 runs with a full disk, an I/O error, a refused process, pipe or lock, SIGKILL or SIGTERM injected at
+  a chosen system call, each followed by a restart. No event was lost, and no state was damaged. Events
+  were only repeated where rule 15 allows it.
+- Every `ulimit -n` from 4 to 36, with a state and six jobs.
+- SIGTERM to the follower and then at once to all its processes, 200 times, with helpers that then exit
+  with 0 halfway. No half shape was published. SIGKILL and SIGQUIT left no helper running and no lock held.
+- A terminal, with Ctrl-C, Ctrl-D in the middle of a line, Ctrl-Z, `bg` and `fg`. A follower that's
+  suspended accepts an answer that came after `--timeout` meanwhile, which does no harm.
+- Moving, replacing or removing the tables, the helper and the program during a run, and a table that's a
+  named pipe.
+- A helper's environment and open files, helpers that detach or close their output early, and a shape
+  with every Unicode character.
+- 40,000 helpers in one run (29 s, 26 MB), 2,000 at once, and a restart from a 4.4 GB state (15 s).
+- Cuts in cells of 500,000 fragments, shaped as a star, a tree, and two hubs that share all the rest. The
+  last was the slowest, at 15 ms a cut.
+
+I didn't try a real power cut, a disk that's really full, or a network file system.
