@@ -1,11 +1,7 @@
 # Notes
 
 ## Open questions
-- **Should `want` make a published shape again?** The request for `want` says that the cell is then owed
-  a shape, but rules 7 and 16 say that a shape is published once and never requested again. The rules
-  win, so it's refused with `cell 4 has already been published`. A starting cell is treated the same even
-  without `--state`, since a first run has to print the same with a state as without. The cost is that
-  nobody can ask for fresh counts after a cell's partners have changed.
+None.
 
 ## Rules that must always hold
 1. Every fragment belongs to exactly one current cell, with just those that a path connects it to.
@@ -43,6 +39,8 @@ For a request, which is a line `want CELL`:
 
 19. A request never changes any cell's fragments, identifier or counts.
 20. A wanted cell that survives is never left with neither a shape nor a `failed`, even across restarts.
+21. A request never makes a published shape again, even if the cell's partners have changed. It's
+    refused, for a starting cell too, and with or without `--state`.
 
 ## Other rules
 - The starting cells get no shapes unless they're wanted. They're numbered from 1, in the order of their
