@@ -1206,3 +1206,38 @@ test "a published shape isn't made again, in that run or a later one" {
     expect requests() == "{cell}"
   })
 }
+
+// The tables of example/, where cell 1 is the ring a-b-c and cell 2 is d.
+fn with_example(scene: fn()) {
+  with_helper(
+    () => echo(),
+    () => {
+      write_file("brain/fragments.csv", "fragment\na\nb\nc\nd\n")
+      write_file("brain/links.csv", "a,b\na,b\nb,c\nc,a\n")
+      write_file("brain/contacts.csv", "pre,post\na,d\nb,d\nd,c\n")
+      scene()
+    },
+  )
+}
+
+const example_cells = lines([
+  `{"event":"start","cell":1,"fragments":["a","b","c"]}`,
+  `{"event":"start","cell":2,"fragments":["d"]}`,
+])
+
+test "every line that arrives is a new line, even if the log is sent twice" {
+  with_example(() => {
+    stdout = example_cells + lines([
+      `{"event":"edited","line":1,"retired":[1,2],"created":[3]}`,
+      `{"event":"edited","line":2,"retired":[3],"created":[4,5]}`,
+      `{"event":"edited","line":3,"retired":[4,5],"created":[6]}`,
+      `{"event":"edited","line":4,"retired":[6],"created":[7,8]}`,
+      `{"event":"shape","cell":7,"fragments":["a","b","c"],"parents":[6],"ancestors":[1,2,3,4,5,6],`
+        + `"outputs":[{"cell":8,"contacts":2}],"inputs":[{"cell":8,"contacts":1}],"shape":"7\n"}`,
+      `{"event":"shape","cell":8,"fragments":["d"],"parents":[6],"ancestors":[1,2,3,4,5,6],`
+        + `"outputs":[{"cell":7,"contacts":1}],"inputs":[{"cell":7,"contacts":2}],"shape":"8\n"}`,
+    ])
+
+    expect run_command(one_echo, input: "join a d\ncut a d\n".repeat(2)) == CommandResult { stdout }
+  })
+}

@@ -164,6 +164,23 @@ echo 'join a b' | "$PROGRAM" . --helper ./missing > out 2> err || code=$?
 [ $code = 2 ] || fail "exit code: $code"
 grep -q "can't run ./missing" err
 
+echo "following a log as README.md advises doesn't resend it when it's replaced by a copy"
+advice=$(sed -n 's/^To follow a log .* pipe in `\([^`]*\)`.*/\1/p' "$(dirname "$0")/../README.md")
+printf 'join a b\n' > LOG
+timeout 60 $advice > edits &
+sender=$!
+"$PROGRAM" . --helper echo --settle 0s --state kept < edits > out &
+eventually grep -q '"shape":"4' out
+printf 'cut a b\n' >> LOG
+eventually grep -q '"shape":"6' out
+cp LOG copy && mv copy LOG
+sleep 3
+kill $sender
+wait $!
+[ "$(published)" = "4 5 6" ] || fail "published: $(published)"
+"$PROGRAM" . --helper echo --state kept < LOG > out
+[ "$(cat out)" = '{"event":"resumed","line":2,"owed":[]}' ] || fail "$(cat out)"
+
 echo "a table may be a link to a file that's kept elsewhere"
 mkdir session
 cp fragments.csv links.csv session
