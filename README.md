@@ -18,8 +18,18 @@ That prints:
     {"event":"shape","cell":3,"fragments":["b","c"],"parents":[1],"ancestors":[1],"outputs":[{"cell":5,"contacts":1}],"inputs":[{"cell":5,"contacts":1}],"shape":"a mesh of b c\n"}
     {"event":"shape","cell":5,"fragments":["a","d"],"parents":[2,4],"ancestors":[1,2,4],"outputs":[{"cell":3,"contacts":1},{"cell":5,"contacts":1}],"inputs":[{"cell":3,"contacts":1},{"cell":5,"contacts":1}],"shape":"a mesh of a d\n"}
 
-To follow a log that's still growing, pipe in `tail -n +1 -F LOG`. After a restart, give it the log from
+To follow a log that's still growing, pipe in `tail -n +1 -f LOG`. After a restart, give it the log from
 the top, and it arrives at the same identifiers. It makes their shapes again, unless it has a `--state`.
+
+**A log may only be appended to.** Every line that arrives is a new line, since the follower can't tell
+that it was sent before.
+- If another file takes the log's name, as with rsync and many editors, `tail -f` stays with the old
+  one. Nothing is sent twice, but no more edits arrive until you restart both programs.
+- If the log is emptied and written again, as by `cp` or `>`, tail may send it again from the top. With
+  `-F` it does that for a replaced log too, so don't use `-F`.
+- Edits that are sent again are applied again, which can retire cells and publish others in their
+  place. A `--state` keeps those lines, so a restart on the real log is refused. You then have to start
+  over, and the extra identifiers may go to other cells.
 
 ## What it reads
 The folder has three CSV tables, or links to them. Each is UTF-8, and has a header that names no column
