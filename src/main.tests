@@ -1241,3 +1241,57 @@ test "every line that arrives is a new line, even if the log is sent twice" {
     expect run_command(one_echo, input: "join a d\ncut a d\n".repeat(2)) == CommandResult { stdout }
   })
 }
+
+test "a helper that's missing is refused at the start, and the state carries on without that run" {
+  with_example(() => {
+    Exec.only_scripts = true
+    for cell in 3..=5 {
+      Exec.register("echo", Script { steps: [:stdout("{cell}\n")] }, ["{cell}"])
+    }
+
+    expect_refusal(
+      "brain --helper ./no-such-helper",
+      "",
+      "can't run ./no-such-helper: no such file or folder",
+    )
+
+    command = "{one_echo} --state kept"
+    log = "cut a b\ncut c a\n"
+    expect run_command(command, input: log) == CommandResult {
+      stdout: example_cells + lines([
+        `{"event":"edited","line":1,"retired":[],"created":[]}`,
+        `{"event":"edited","line":2,"retired":[1],"created":[3,4]}`,
+        `{"event":"shape","cell":3,"fragments":["b","c"],"parents":[1],"ancestors":[1],`
+          + `"outputs":[{"cell":2,"contacts":1}],"inputs":[{"cell":2,"contacts":1}],"shape":"3\n"}`,
+        `{"event":"shape","cell":4,"fragments":["a"],"parents":[1],"ancestors":[1],`
+          + `"outputs":[{"cell":2,"contacts":1}],"inputs":[],"shape":"4\n"}`,
+      ]),
+    }
+
+    expect_refusal(
+      "brain --helper no-such-helper --state kept",
+      "{log}join b d\n",
+      "can't run no-such-helper: no such file or folder",
+    )
+
+    expect run_command(command, input: "{log}join a d\n") == CommandResult {
+      stdout: lines([
+        `{"event":"resumed","line":2,"owed":[]}`,
+        `{"event":"edited","line":3,"retired":[2,4],"created":[5]}`,
+        `{"event":"shape","cell":5,"fragments":["a","d"],"parents":[2,4],"ancestors":[1,2,4],`
+          + `"outputs":[{"cell":3,"contacts":1},{"cell":5,"contacts":1}],`
+          + `"inputs":[{"cell":3,"contacts":1},{"cell":5,"contacts":1}],"shape":"5\n"}`,
+      ]),
+    }
+
+    expect run_command(command, input: "{log}join a d\nwant 3\nwant 4\n") == CommandResult {
+      exit_code: 1,
+      stdout: lines([
+        `{"event":"resumed","line":3,"owed":[]}`,
+        `{"event":"refused","line":4,"reason":"cell 3 has already been published"}`,
+        `{"event":"refused","line":5,"reason":"cell 4 has been retired"}`,
+      ]),
+      stderr: "follower: edits refused: 2, shapes failed: 0\n",
+    }
+  })
+}
