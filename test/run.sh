@@ -164,6 +164,46 @@ echo 'join a b' | "$PROGRAM" . --helper ./missing > out 2> err || code=$?
 [ $code = 2 ] || fail "exit code: $code"
 grep -q "can't run ./missing" err
 
+# Runs the helper $1 with the state $2, which has to be refused before anything is done.
+is_refused() {
+  for log in '' 'join a b'; do
+    code=0
+    echo "$log" | "$PROGRAM" . --helper "$1" --state "$2" > out 2> err || code=$?
+    [ $code = 2 ] && [ ! -s out ] && [ ! -e "$2/journal" ] || fail "$1 with $2: exit code $code"
+    grep -qF "can't run $1:" err
+  done
+}
+
+echo "a helper that can't be run is refused at the start, however it's named"
+mkdir -p state/bin
+cp noting state/bin/inside
+cp noting state/mesh
+cat noting > not_executable
+ln -s state/mesh link_to_inside
+ln -s state link_to_state
+ln -s missing dangling
+ln -s loop loop
+for helper in missing not_executable state dangling loop noting/below \
+    state/mesh state/bin/inside link_to_inside link_to_state/mesh; do
+  is_refused "./$helper" state
+  is_refused "$PWD/$helper" link_to_state
+done
+is_refused state/mesh state
+is_refused ./noting .
+is_refused '' state
+(PATH="$PWD/state/bin:$PATH"; is_refused inside state)
+is_refused no-such-helper unmade
+[ ! -e unmade ] || fail "the state's folder was made"
+
+echo "one that turns out unusable later stops the run then"
+printf '#!/bin/sh\nrm "$0"\ncat\n' > state_sibling
+chmod +x state_sibling
+code=0
+printf 'want 1\nwant 2\n' |
+  "$PROGRAM" . --helper ./state_sibling --jobs 1 --state state > out 2> err || code=$?
+[ $code = 2 ] && [ "$(published)" = 1 ] || fail "exit code: $code, published: $(published)"
+grep -q "can't run ./state_sibling" err
+
 echo "following a log as README.md advises doesn't resend it when it's replaced by a copy"
 advice=$(sed -n 's/^To follow a log .* pipe in `\([^`]*\)`.*/\1/p' "$(dirname "$0")/../README.md")
 printf 'join a b\n' > LOG
