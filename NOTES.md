@@ -84,4 +84,6 @@ For a request, which is a line `want CELL`:
 - The cells in `owed` begin their wait to settle when `resumed` is printed.
 - A `want` line that was refused by a version without requests counts as a request when it's replayed.
 - A run that finds the state in use doesn't wait for it.
-- Other files in the state's folder are ignored, and a folder without the file `journal` has no state.
+- Other files in the state's folder are ignored, though the helper can't be one of them. A folder without
+  the file `journal` has no state.
+- The helper is checked before the tables and the state, so a run that refuses it makes no folder.

@@ -62,6 +62,11 @@ It prints the shape as UTF-8 text and exits with 0. If its cell vanishes or it p
 SIGTERM, and SIGKILL within 2 seconds. But it's killed at once if part of its input is still to be sent,
 so a helper that has to clean up should read all of that first.
 
+A helper that's missing, isn't executable or is inside the `--state` folder is refused at the start, even
+if no shape would be owed. The run names it on standard error and exits with 2, without printing an event
+or dealing with a line. One that turns out unusable later, as when it has been removed or its `#!` line
+is wrong, ends the run with 2 when a shape falls due.
+
 **A helper has to wait for whatever makes the shape, and exit with its code.** The follower only sees the
 helper's own exit code. What a helper leaves running gets 2 seconds to finish, and if that dies halfway,
 the half that it printed is published as the shape. In a script, end with `exec mesher "$1"`, or with
@@ -123,7 +128,8 @@ causes no repeat, unless it refuses even to overwrite a byte, as one that copies
 
 A run exits with 2, prints no event and leaves the state as it was, if a line differs or is missing, a
 table's bytes have changed, another follower is using the folder, or the state is damaged or can't be
-used. To start over, remove the folder. A table that's a link to somewhere else can't be inside it.
+used. To start over, remove the folder. The helper can't be inside it or be reached through it, and nor
+can a table that's a link to somewhere else.
 
 **What a power cut can cost.** The state is synced whenever no input is waiting, and before a run ends
 with 0 or 1. So while the follower is idle, a power cut costs nothing. But one that comes just as

@@ -2,6 +2,7 @@
 import children { Children }
 import cli
 import exec
+import system
 import tasks
 import ./cells { CellId }
 
@@ -45,6 +46,17 @@ pub type Helpers {
   }
   claim every (_, answer) in @answers { answer.fits(@options.max_shape_bytes) }
   claim every method { identical(@options, old @options) }
+
+// Returns why the program can't be run, as far as that shows without starting it. The limits in
+// package.stet deny one that's inside the state's folder, since the follower can write there.
+pub fn why_unusable(program: system.Setting) -> system.FsError? {
+  exec.check_exists("{program}") catch reason {
+    // Anything else, such as a shortage of open files, may have passed when a shape falls due.
+    if reason is :missing | :denied | :not_folder | :invalid { return reason }
+  }
+
+  none
+}
 
 pub fn Helpers.new(options: Options) -> Helpers {
   // A process's whole input goes in one send, which needs no room in a queue.

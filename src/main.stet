@@ -42,6 +42,10 @@ fn report(exit_code: u8, message: Str) -> u8 {
   io.report(exit_code, "follower: {system.unquoted_line(message)}")
 }
 
+fn report_helper(options: Options, reason: Str) -> u8 {
+  report(2, "can't run {options.helper.text()}: {reason}")
+}
+
 // The history is none for a first run.
 data Loaded { brain: Brain, kept: Progress, history: progress.History? }
 
@@ -81,7 +85,7 @@ fn follow(take loaded: Loaded, options: Options) -> u8 {
         report(2, "the input ended without line {line}, which an earlier run dealt with")
       :output_lost(e) => report(3, "output was lost: {e}")
       :cannot_save(e) => report(3, "can't write the state: {e}")
-      :cannot_run(reason) => report(2, "can't run {options.helper.text()}: {reason}")
+      :cannot_run(reason) => report_helper(options, reason)
       :canceled => 1  // main ends by the signal.
     }
   }
@@ -92,6 +96,9 @@ fn follow(take loaded: Loaded, options: Options) -> u8 {
 
 fn main() -> u8 {
   options = cli.read<Options>("follower") catch e { return cli.report(e) }
+  if helpers.why_unusable(options.helper.setting()) is some(reason) {
+    return report_helper(options, "{reason}")
+  }
 
   // It's optional so that the closure below can take it without a copy.
   var loaded: Loaded? = load(options) catch e {

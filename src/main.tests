@@ -255,6 +255,17 @@ test "a helper that's missing stops the run" {
   })
 }
 
+test "a helper that goes missing later stops the run when a shape falls due" {
+  with_brain(() => {
+    process = start_command(usual)
+    process.type_text("cut d e\n")
+    pass(1s)
+    Exec.only_scripts = true
+    expect process.wait_for_exit(3999ms) is none and process.wait_for_exit(2ms) == 2
+    expect process.stderr() == "follower: can't run mesh: no such file or folder\n"
+  })
+}
+
 test "a signal stops the helpers, and nothing more is published" {
   (sent, exit_code) = each((SignalKind.term, 143), (SignalKind.int, 130), (SignalKind.hup, 129))
   with_brain(() => {
@@ -1242,18 +1253,16 @@ test "every line that arrives is a new line, even if the log is sent twice" {
   })
 }
 
+fn expect_missing(helper: Str, options: Str, input: Str) {
+  Exec.only_scripts = true
+  message = "can't run {helper}: no such file or folder"
+  expect_refusal("brain --helper {helper} {options}", input, message)
+  Exec.only_scripts = false
+}
+
 test "a helper that's missing is refused at the start, and the state carries on without that run" {
   with_example(() => {
-    Exec.only_scripts = true
-    for cell in 3..=5 {
-      Exec.register("echo", Script { steps: [:stdout("{cell}\n")] }, ["{cell}"])
-    }
-
-    expect_refusal(
-      "brain --helper ./no-such-helper",
-      "",
-      "can't run ./no-such-helper: no such file or folder",
-    )
+    expect_missing("./no-such-helper", "", "")
 
     command = "{one_echo} --state kept"
     log = "cut a b\ncut c a\n"
@@ -1268,11 +1277,7 @@ test "a helper that's missing is refused at the start, and the state carries on 
       ]),
     }
 
-    expect_refusal(
-      "brain --helper no-such-helper --state kept",
-      "{log}join b d\n",
-      "can't run no-such-helper: no such file or folder",
-    )
+    expect_missing("no-such-helper", "--state kept", "{log}join b d\n")
 
     expect run_command(command, input: "{log}join a d\n") == CommandResult {
       stdout: lines([

@@ -31,9 +31,7 @@ pub ScarceFiles is Exec {
   }
 
   // Only std/exec can pass these on.
-  fn find(self, _run: Command, _options: Start) -> Exec.find {
-    panic("the follower doesn't use it")
-  }
+  fn find(self, _run: Command, _options: Start) -> Exec.find { :found }
 
   fn replace(self, _run: Command, _options: Start) -> Exec.replace {
     panic("the follower doesn't use it")
