@@ -1,7 +1,7 @@
 #!/usr/bin/env python3
 """Checks what a backlog of edits does to a helper's time. A simulation can't, since computing takes
 no time there."""
-import contextlib, json, os, subprocess, time
+import contextlib, json, os, subprocess, threading, time
 
 CHAIN = 500_000
 
@@ -69,3 +69,42 @@ print("a helper that prints 49 MB during a backlog gets its shape")
 event = outcome("""os.system("sleep 2; seq 6300000")""", "5s", edits=600)
 assert event["event"] == "shape", event
 assert event["shape"] == "".join(f"{i + 1}\n" for i in range(6_300_000))
+
+print("one that really overruns still fails, whether it's silent or keeps printing")
+for work in ["time.sleep(2)", "for _ in range(200): time.sleep(0.01); print('x' * 100_000)"]:
+    event = outcome(f"{work}\nprint('mesh')", "1s", edits=150)
+    assert event.get("reason") == "the helper took too long", event["event"]
+
+
+def start_flood(process, lines):
+    def pour():
+        with contextlib.suppress(BrokenPipeError):
+            while True:
+                process.stdin.write(lines * 1000)
+
+    threading.Thread(target=pour, daemon=True).start()
+
+
+WORK = {
+    "prints": "for _ in range(50_000): os.write(1, bytes(4096))",
+    "prints steadily": "for _ in range(1000): time.sleep(0.001); os.write(1, bytes(30_000))",
+    "prints in bursts": "for _ in range(100): time.sleep(0.005); os.write(1, bytes(2_000_000))",
+    "reads": "while os.read(0, 4096): sum(range(500))",
+    "prints as it reads": "while piece := os.read(0, 4096): os.write(1, piece)",
+}
+
+for name, work in WORK.items():
+    print(f"a helper that {name} takes about as long in any flood of edits as without one")
+    with follower(work):
+        began = time.monotonic()
+        wait_for("finished", 60)
+        alone = time.monotonic() - began
+    for lines in [b"# note\n", cut_and_join(1000), cut_and_join(CHAIN // 2)]:
+        with follower(work) as process:
+            start_flood(process, lines)
+            wait_for("finished", 2 * alone + 1.5)  # Other scripts are running too.
+
+print("a helper that keeps printing doesn't hold up the edits until it has ended")
+with follower("for _ in range(3000): time.sleep(0.02); os.write(1, bytes(70_000))") as process:
+    process.communicate(cut_and_join(CHAIN // 2) * 20 + f"join 0 {chains[0][0]}\n".encode())
+    assert process.returncode == 0 and not os.path.exists("finished")
