@@ -15,7 +15,8 @@ None.
    an earlier run on its state has published it. One that failed gets more attempts if it's then wanted.
 8. A shape has just its cell's fragments and ancestry, and counts each contact for the cell at its far
    end.
-9. However many edits are waiting, helpers are still fed, read and stopped, and a signal is heeded.
+9. However many edits are waiting, helpers are still fed, read and stopped, and a signal is heeded. A
+   backlog of other cells' edits never makes a helper fail that has ample time without it.
 10. No shape is longer than `--max-shape-bytes`, and none is ever cut short to fit it.
 11. However much one helper prints, the follower goes on, and other cells get their shapes. Nothing
     beyond the limit is kept, even from a helper that's being stopped.

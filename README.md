@@ -86,6 +86,10 @@ but its last command's code unless you `set -o pipefail`.
 An attempt that prints more than that has failed, however its helper ends, with the reason
 `the helper printed too much`. It's retried like any other.
 
+A backlog of edits adds little to a helper's time: about a quarter at most, plus the time of one edit.
+While a helper reads or prints a megabyte a second or more, the edits may slow to a fifth of their speed
+to allow that.
+
 If a helper can't start because too many files are open, its cell keeps its place until a running helper
 has ended. That isn't an attempt, and has no `--retry-delay`. The follower says once, on standard error,
 that fewer helpers are running than `--jobs` allows. Each takes about four files, so raise `ulimit -n`
@@ -208,7 +212,7 @@ processes:
   cell in `failed`, and the list in `resumed`.
 - The JSON, the writing of it, and that nothing else is printed.
 - That the event loop wakes in time, passes on the right time, applies waiting edits first, and still
-  serves its helpers while it's busy.
+  serves its helpers while it's busy. test/backlog.py times them.
 - Running a helper, matching its output to its cell, time limits, and that a canceled one really stops.
 - That a shape is all that its helper printed, that one that prints too much is stopped, and how much
   memory that takes.

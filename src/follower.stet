@@ -15,7 +15,11 @@ const chunk_bytes = 1 << 16
 // Nothing else happens while edits are applied, and a chunk of cuts through a large cell can take
 // minutes. So they're applied in turns, with a break after each.
 const turn_time = 10ms
-const break_time = 1ms
+
+// A helper that reads or prints a lot spends most of a turn waiting on its pipe. It then gets a
+// break that's this many times as long, so the turns add at most a quarter to its time.
+const break_ratio = 4
+const max_break_time = 5s  // A turn can seem to take hours, if the follower was suspended.
 
 pub type Stop =
   | input_failed(system.FsError)
@@ -126,8 +130,8 @@ fn Follower.resume(edit self, take history: History) {
 
   var log = take history.log
   while @input.number < history.reported_line and @next_line(edit log) {
-    _ = @apply_timed_line()
-    if @time_since_break >= turn_time { @take_break() }
+    _ = @apply_line()
+    heed_signals()
   }
 
   @problems = Problems {}  // An earlier run has reported those.
@@ -292,24 +296,19 @@ fn Follower.print_starting_cells(edit self) {
 fn Follower.apply_input(edit self, take chunk: List<u8>) {
   claim never uses Follower.print except [Follower.report_edits]
 
-  var lines = ""
+  var lines = "", turn_began = Clock.monotonic() - @time_since_break
   while @next_line(edit chunk) {
     @kept.add_line(@input.number, @input.line_with_ending())
-    if @apply_timed_line() is some(event) { lines.add(event.line()) }
+    if @apply_line() is some(event) { lines.add(event.line()) }
+    @time_since_break = Clock.monotonic() - turn_began
     if @time_since_break >= turn_time {
       @report_edits(replace(edit lines, ""))
       @take_break()
+      turn_began = Clock.monotonic()
     }
   }
 
   @report_edits(lines)
-}
-
-fn Follower.apply_timed_line(edit self) -> Event? {
-  started = Clock.monotonic()
-  event = @apply_line()
-  @time_since_break += Clock.monotonic() - started
-  event
 }
 
 // `lines` has the events of all the input that hasn't been reported yet.
@@ -326,8 +325,12 @@ fn Follower.report_edits(edit self, lines: Str) {
 
 // Serves the helpers and heeds a signal. Their answers still wait for the rest of the edits.
 fn Follower.take_break(edit self) {
+  @pool.catch_up(min(@time_since_break * break_ratio, max_break_time))
   @time_since_break = 0s
-  if not @pool.is_idle() { tasks.limit_waits(break_time, () => @pool.serve()) }
+  heed_signals()
+}
+
+fn heed_signals() {
   if not tasks.yield_now() { fail Stop.canceled }
 }
 

@@ -17,6 +17,12 @@ pub data Options {
 // finish after it exits.
 pub const grace = 2s
 
+// A pipe holds 64 KB, or as little as half of that if the writes don't fill its pages.
+const full_pipe_bytes = 32 << 10
+
+// Input is sent in pieces, since only the end of a send shows that a helper is reading.
+const piece_bytes = full_pipe_bytes / 2
+
 pub type Answer =
   | shape(Text)
   | failed(Text)
@@ -29,14 +35,18 @@ pub spec fn Answer.fits(self, max_bytes: Int) -> Bool {
 // What a helper has printed so far. Part of a shape is of no use, so it's all kept or none is.
 type Output = whole(List<u8>) | too_much
 
+data Input { bytes: List<u8>, sent: Size = 0 }
+
 pub type Helpers {
   pub readonly options: Options,
   processes: Children<CellId>,
+  inputs: Map<CellId, Input> = Map(),  // Each is here until all of it has been sent.
   // What each process has printed so far. One that's being stopped is here until it has exited.
   outputs: Map<CellId, Output> = Map(),
   answers: Deque<(CellId, Answer)> = Deque(),
   // The last start found too many files open, and no helper has ended since.
   is_short_of_files: Bool = false,
+  traffic: Int = 0,  // How many bytes have been sent or read since the last `catch_up`.
 }
   // Room is only waited for while there's a helper whose end will make some.
   claim if @is_short_of_files { not @outputs.is_empty() }
@@ -59,7 +69,7 @@ pub fn why_unusable(program: system.Setting) -> system.FsError? {
 }
 
 pub fn Helpers.new(options: Options) -> Helpers {
-  // A process's whole input goes in one send, which needs no room in a queue.
+  // With no room in the queues, each process has one piece of input on its way at a time.
   Helpers { options, processes: Children<CellId>.new(0) }
 }
 
@@ -105,11 +115,27 @@ pub fn Helpers.start(edit self, cell: CellId, fragments: [Text]) -> Bool {
   }
 
   @outputs[cell] = :whole([])
-
-  // A send is only refused if the process didn't start, which `wait` then reports.
-  _ = @processes.send(cell, fragments.join("\n") + "\n")
-  @processes.close(cell)
+  @inputs[cell] = Input { bytes: (fragments.join("\n") + "\n").into_bytes() }
+  @feed(cell)
   true
+}
+
+// Sends as much of its input as the helper has room for, and closes it after the last piece.
+fn Helpers.feed(edit self, cell: CellId) {
+  edit input = @inputs[cell]
+  while input.sent < input.bytes.size {
+    piece = input.bytes[input.sent..].first_items(piece_bytes)
+    match @processes.send(cell, piece) {
+      :queued => {
+        @traffic += piece.size
+        input.sent += piece.size
+      }
+      :full | :closed => return  // `wait` will report that it's writable, or that it has exited.
+    }
+  }
+
+  _ = @inputs.swap_remove(cell)
+  @processes.close(cell)
 }
 
 // Stops the cell's helper, if it has one. Its answer still comes, and has to be ignored.
@@ -124,13 +150,18 @@ pub fn Helpers.wait(edit self) {
   @processes.wait()
   while @processes.next() is some(event) {
     match event {
-      :output(cell, bytes) => @collect(cell, bytes)
+      :output(cell, bytes) => {
+        @traffic += bytes.size
+        @collect(cell, bytes)
+      }
+      :writable(cell) => @feed(cell)
       :exited(cell, ending) => {
         output = @outputs.swap_remove(cell) else panic("every process has an entry")
+        _ = @inputs.swap_remove(cell)
         @is_short_of_files = false
         @answers.push_back((cell, answer_of(ending, output)))
       }
-      :error(_, _) | :writable(_) => {}
+      :error(_, _) => {}
     }
   }
 }
@@ -156,6 +187,20 @@ fn Helpers.collect(edit self, cell: CellId, bytes: [u8]) {
 // Feeds and reads the helpers until it's canceled.
 pub fn Helpers.serve(edit self) {
   while not tasks.is_canceled() { @wait() }
+}
+
+// Serves helpers that have been left alone for a while. If their traffic shows that a pipe may have
+// filled or run dry meanwhile, that goes on for `extra`, or until they've all ended.
+pub fn Helpers.catch_up(edit self, extra: Duration) {
+  @serve_for(1ms)
+  if @traffic >= full_pipe_bytes { @serve_for(extra) }
+  @traffic = 0
+}
+
+fn Helpers.serve_for(edit self, time: Duration) {
+  tasks.limit_waits(time, () => {
+    while not (@outputs.is_empty() or tasks.is_canceled()) { @wait() }
+  })
 }
 
 fn answer_of(ending: exec.RunResult, take printed: Output) -> Answer {

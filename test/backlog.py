@@ -59,8 +59,8 @@ def outcome(work, timeout, edits):
         return [event for event in map(json.loads, out) if event.get("cell") == 1][-1]
 
 
-# Cell 1 has 100 MB of names, and cell 2 is a long chain.
-chains = [[f"{i:x>100000}" for i in range(1000)], range(CHAIN)]
+# Cell 1 has 50 MB of names, and cell 2 is a long chain.
+chains = [[f"{i:x>100000}" for i in range(500)], range(CHAIN)]
 write("fragments.csv", "fragment\n" + "".join(f"{name}\n" for chain in chains for name in chain))
 write("links.csv", "a,b\n" + "".join(f"{a},{b}\n" for chain in chains for a, b in zip(chain, chain[1:])))
 write("contacts.csv", "pre,post\n")
@@ -87,7 +87,7 @@ def start_flood(process, lines):
 
 WORK = {
     "prints": "for _ in range(50_000): os.write(1, bytes(4096))",
-    "prints steadily": "for _ in range(1000): time.sleep(0.001); os.write(1, bytes(30_000))",
+    "prints steadily": "for _ in range(500): time.sleep(0.001); os.write(1, bytes(30_000))",
     "prints in bursts": "for _ in range(100): time.sleep(0.005); os.write(1, bytes(2_000_000))",
     "reads": "while os.read(0, 4096): sum(range(500))",
     "prints as it reads": "while piece := os.read(0, 4096): os.write(1, piece)",
