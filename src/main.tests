@@ -1300,3 +1300,29 @@ test "a helper that's missing is refused at the start, and the state carries on 
     }
   })
 }
+
+// There are this many pairs of fragments, and no links.
+fn write_pairs(pairs: Int) {
+  rows = List.filled_by(pairs, pair => "a{pair}\nb{pair}\n")
+  write_file("brain/fragments.csv", "fragment\n{rows.join("")}")
+  write_file("brain/links.csv", "a,b\n")
+  write_file("brain/contacts.csv", "pre,post\n")
+}
+
+test "on a slow disk, a trickle of edits doesn't hold up the shapes that have settled" {
+  with_helper(
+    () => echo(),
+    () => {
+      write_pairs(300)
+      set_disk_fault(:slow(30ms))
+      process = start_command("brain --helper echo --settle 1s --state kept")
+      for pair in 0..300 {
+        process.type_text("join a{pair} b{pair}\n")
+        pass(20ms)
+      }
+
+      expect shapes_in(process.stdout()).size >= 245
+      expect finish(process) == 0 and shapes_in(process.stdout()).size == 300
+    },
+  )
+}
