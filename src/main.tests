@@ -1326,3 +1326,38 @@ test "on a slow disk, a trickle of edits doesn't hold up the shapes that have se
     },
   )
 }
+
+// From 4 ms to 4 s, with as many short times as long ones.
+type Doublings = Int where 2 <= it <= 12
+
+fn time_of(doublings: Doublings) -> Duration { 1ms * (1 << doublings) }
+
+test "whatever the pace of the edits and the disk, both shapes and syncs keep coming" (
+  between_edits: Doublings,
+  each_sync: Doublings,
+) {
+  (gap, sync_time) = (time_of(between_edits), time_of(each_sync))
+  patience = 1100ms + sync_time * 2
+  with_helper(
+    () => echo(),
+    () => {
+      process = start_command("brain --helper echo --settle 1s --state kept")
+      pass(1m)
+      set_disk_fault(:slow(sync_time))
+      for cell in 2..=3 {
+        process.type_text("want {cell}\n")
+        began = Clock.monotonic()
+        earlier_syncs = Disk.sync_yielding.calls.size
+        while Clock.monotonic() - began < patience {
+          process.type_text("join a b\n")
+          pass(gap)
+        }
+
+        expect shapes_in(process.stdout()).has("{cell}")
+        expect Disk.sync_yielding.calls.size > earlier_syncs
+      }
+
+      expect finish(process) == 0
+    },
+  )
+}
