@@ -43,6 +43,10 @@ For a request, which is a line `want CELL`:
 21. A request never makes a published shape again, even if the cell's partners have changed. It's
     refused, for a starting cell too, and with or without `--state`.
 
+With `--state`, on any disk:
+
+22. Slow syncs may delay a shape, but never until the edits stop.
+
 ## Other rules
 - The starting cells get no shapes unless they're wanted. They're numbered from 1, in the order of their
   first fragments.

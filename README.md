@@ -136,9 +136,11 @@ used. To start over, remove the folder. The helper can't be inside it or be reac
 can a table that's a link to somewhere else.
 
 **What a power cut can cost.** The state is synced whenever no input is waiting, and before a run ends
-with 0 or 1. So while the follower is idle, a power cut costs nothing. But one that comes just as
-something is printed, or while a backlog is being read, can do either of these. So can a failed sync.
-- It loses what was done since the last sync. The next run prints those events and that shape again. It
+with 0 or 1. While edits trickle in, that's put off for up to a second, or until none has come for a
+quarter of a second, so that a slow disk leaves time for shapes. So once the follower is idle, a power cut
+costs nothing. But one that comes just as something is printed, or during a trickle or a backlog, can do
+either of these. So can a failed sync.
+- It loses what was done since the last sync. The next run prints those events and shapes again. It
   doesn't check those lines either, so if its replay stalls, it may publish a cell that they retired.
 - It damages the state, which is then refused. Starting over makes every surviving cell's shape again,
   under the same identifiers.

@@ -8,6 +8,7 @@ import ./edits
 import ./events { Edited, Event, Failed, Refused, Resumed, Start, Wanted }
 import ./helpers { Answer, Helpers }
 import ./progress { History, Progress }
+import ./sync_timer { SyncTimer }
 import ./tracker { Tracker }
 
 const chunk_bytes = 1 << 16
@@ -37,6 +38,7 @@ type Follower {
   state: Tracker,
   pool: Helpers,
   kept: Progress,
+  next_sync: SyncTimer = SyncTimer {},
   input: streams.LineReader,
   has_input_ended: Bool = false,
   time_since_break: Duration = 0s,  // Only the time spent applying edits counts.
@@ -104,18 +106,25 @@ fn Follower.follow(edit self, take history: History?) {
       and @kept.is_synced()) {
     if tasks.is_canceled() { fail Stop.canceled }
     match @wait() {
-      :ok(chunk) => @apply_input(chunk)
+      :ok(chunk) => {
+        @apply_input(chunk)
+        @next_sync.note_edits(Clock.monotonic())
+      }
       :closed => {
         @has_input_ended = true
         @apply_input([])
         @state.end_edits(Clock.monotonic())
+        @next_sync.note_end_of_edits(Clock.monotonic())
       }
       :failed(reason) => fail Stop.input_failed(reason)
       :malformed => fail Stop.input_failed(:other)
       // Edits come first, since one that's waiting to be read may retire any cell. So other work is
       // done only when there's no input, and a step at a time. That includes syncing the state,
       // which would slow a long log down.
-      :timed_out | :canceled => if @kept.is_synced() { @work_on_shapes() } else { @sync() }
+      :timed_out | :canceled => {
+        @next_sync.note_pause(Clock.monotonic())
+        if @time_until_sync() > 0s { @work_on_shapes() } else { @sync() }
+      }
     }
   }
 }
@@ -165,7 +174,7 @@ fn line_at(log: [u8], offset: Int) -> Int { log[..offset].count(byte => byte == 
 
 // Returns the next input, or `:canceled` if a helper or a timer needs attention and there's none.
 fn Follower.wait(edit self) -> Stdin.read {
-  delay = @time_until_work()
+  delay = min(@time_until_work(), @time_until_sync())
   has_input_ended = @has_input_ended
   tasks.cancel_when_with(
     edit @pool,
@@ -180,8 +189,12 @@ fn read_input(has_ended: Bool) -> Stdin.read {
   :canceled
 }
 
+fn Follower.time_until_sync(self) -> Duration {
+  @next_sync.time_left(@kept.is_synced(), Clock.monotonic())
+}
+
 fn Follower.time_until_work(self) -> Duration {
-  if @pool.has_answer() or not @kept.is_synced() { return 0s }
+  if @pool.has_answer() { return 0s }
   if not @pool.has_room() { return forever }
   due = @state.schedule.next_due() else return forever
   max(due - Clock.monotonic(), 0s)
@@ -279,6 +292,7 @@ fn Follower.print(edit self, lines: Str) {
 // Helpers are served while this waits too, since a disk can be slow.
 fn Follower.sync(edit self) {
   tasks.cancel_when_with(edit @pool, () => @kept.sync(), (edit pool) => pool.serve())
+  @next_sync.note_sync()
 }
 
 fn Follower.print_starting_cells(edit self) {

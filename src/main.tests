@@ -1361,3 +1361,19 @@ test "whatever the pace of the edits and the disk, both shapes and syncs keep co
     },
   )
 }
+
+test "the last edits of a trickle are synced a quarter of a second after it stops" {
+  edits = each(1, 30, 50, 51, 80)
+  with_brain(() => {
+    process = start_command(keeping)
+    for _ in 0..edits {
+      pass(20ms)
+      process.type_text("join a b\n")
+    }
+
+    pass(253ms)  // A simulated sync takes 2 ms.
+    power_loss()
+    later = run_command(keeping, input: "join a b\n".repeat(edits))
+    expect events_in(later.stdout) == [resumed(edits)]
+  })
+}
