@@ -6,11 +6,12 @@ import sockets
 import tasks
 import unix { SignalKind }
 import server/scenarios {
-  main_host, power_loss, set_disk_fault, CommandResult, HostProcess, read_file_bytes, run_command,
-  start_command, write_file,
+  main_host, power_loss, read_file, set_disk_fault, CommandResult, HostProcess, read_file_bytes,
+  run_command, start_command, write_file,
 }
 import ./events
 import ./model { Model, names }
+import ./output_file { OutputFile }
 import ./restarts { Subscriber }
 import ./scarce_files { ScarceFiles, StartLog, Starts }
 import ./timing { History, Run }
@@ -1376,4 +1377,32 @@ test "the last edits of a trickle are synced a quarter of a second after it stop
     later = run_command(keeping, input: "join a b\n".repeat(edits))
     expect events_in(later.stdout) == [resumed(edits)]
   })
+}
+
+fn with_output_file(helper: concurrent fn() -> u8, scene: fn()) {
+  with_programs(
+    () => {
+      with Stdout = OutputFile {} { main() }
+    },
+    helper,
+    () => {
+      output_file.create() catch e { panic("can't make the output file: {e}") }
+      scene()
+    },
+  )
+}
+
+fn output_in_file() -> Text { read_file("kept/out") else panic("a run has made it") }
+
+test "a power cut takes no shape from the output file of an idle follower" {
+  with_output_file(
+    () => mesh(),
+    () => {
+      start_command(keeping).type_text("join a d\n")
+      pass(1m)
+      expect shapes_in(output_in_file()) == ["4: a b c d e"]
+      power_loss()
+      expect shapes_in(output_in_file()) == ["4: a b c d e"]
+    },
+  )
 }
