@@ -1406,3 +1406,33 @@ test "a power cut takes no shape from the output file of an idle follower" {
     },
   )
 }
+
+// Some events change nothing in the state: `failed`, and the refusal of an unfinished line.
+test "whatever an idle or finished follower printed last, a power cut takes nothing from its file" (
+  steps: FewSteps,
+  has_broken_helper: Bool,
+  is_finished: Bool,
+) {
+  with_output_file(
+    () => mesh(),
+    () => {
+      if has_broken_helper { Exec.register("mesh", Script { code: 1 }) }
+      var expected = Model.new()
+      process = start_command(keeping)
+      for step in steps {
+        process.type_text(step.make(edit expected, 0s))
+        pass(step.then.time)
+      }
+
+      pass(1m)
+      if is_finished {
+        process.type_text("join a")
+        expect finish(process) == 1
+      }
+
+      printed = output_in_file()
+      power_loss()
+      expect printed.starts_with(starting_cells) and output_in_file() == printed
+    },
+  )
+}
