@@ -1,7 +1,9 @@
 # Notes
 
 ## Open questions
-None.
+- **Should a failed sync of the output make its shapes owed again?** For now the run only exits with 3.
+  The state already lists them as published, which is what keeps a kill to one repeat, so the next run
+  doesn't print them even if the disk lost them.
 
 ## Rules that must always hold
 1. Every fragment belongs to exactly one current cell, with just those that a path connects it to.
@@ -46,6 +48,8 @@ For a request, which is a line `want CELL`:
 With `--state`, on any disk:
 
 22. Slow syncs may delay a shape, but never until the edits stop.
+23. Once the follower is idle, a power cut takes nothing from an output file that it can sync. That file
+    reaches the disk before each sync of the state.
 
 ## Other rules
 - The starting cells get no shapes unless they're wanted. They're numbered from 1, in the order of their

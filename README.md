@@ -138,12 +138,25 @@ can a table that's a link to somewhere else.
 **What a power cut can cost.** The state is synced whenever no input is waiting, and before a run ends
 with 0 or 1. While edits trickle in, that's put off for up to a second, or until none has come for a
 quarter of a second, so that a slow disk leaves time for shapes. So once the follower is idle, a power cut
-costs nothing. But one that comes just as something is printed, or during a trickle or a backlog, can do
-either of these. So can a failed sync.
+costs the state nothing. But one that comes just as something is printed, or during a trickle or a
+backlog, can do either of these. So can a failed sync of the state.
 - It loses what was done since the last sync. The next run prints those events and shapes again. It
   doesn't check those lines either, so if its replay stalls, it may publish a cell that they retired.
 - It damages the state, which is then refused. Starting over makes every surviving cell's shape again,
   under the same identifiers.
+
+What it can take from the output depends on where that goes. The next run doesn't print anything that
+the state lists as printed, so only starting over gets such a shape back.
+- **A regular file** is synced before each sync of the state, and loses nothing once the follower is
+  idle. Until then it can lose what was printed since the last sync, as can the file of a run that was
+  stopped by a signal or an error. That's usually printed again, but not if the system or a later run
+  got the state to the disk first. If the disk reports an error for the file, output was lost, and the
+  run exits with 3. Only the contents are synced, so on a file system where that doesn't also save a new
+  file's name, sync its folder yourself.
+- **A pipe, a socket or a terminal** can't be synced. A power cut can take whatever its reader hasn't
+  saved to a disk, even while the follower is idle. So write `>> FILE`, and not `| tee FILE`. The same
+  goes for a file that the follower can't open for reading as /dev/stdout, or whose file system has no
+  syncs.
 
 The state holds a copy of the log, and about 6 bytes for each shape. A later run needs about twice the
 log's size in memory while it starts. Three million edits took 0.57 s to read without a state, and
@@ -203,6 +216,8 @@ return, so they don't rule out a crash or a hang.
 - Lines are saved before their events are printed, and marked as reported afterward. A shape is marked
   as published once it has been printed, and never sooner. Only the order of those steps is proved. That
   each step saves the right thing, and nothing early, is only tested.
+- Once it's open, the state is only synced after the step that syncs the output has succeeded, with
+  nothing printed in between. That this step reaches the file is only tested.
 
 **Where the proofs stop.** They cover what the follower decides, once it has a parsed row or line, the
 time, or a helper's answer. They end where it sends a shape to be printed, or asks for a helper to be
@@ -221,7 +236,9 @@ processes:
 - That a cell that found no room is tried again when a helper ends and no sooner, and the message
   about that.
 - That every cell that's owed a shape does end up published or reported as failed.
-- Signals and exit codes.
+- Signals and exit codes, and refusing a helper at the start.
+- When syncs are made, that they leave time for shapes, and that a power cut takes nothing from an idle
+  follower's output file. Slow disks and power cuts are simulated, and test/syncs.py traces real syncs.
 - The state's file and its lock, noticing damage, comparing the input and the tables, and saving and
   replaying the right lines. So the promises about several runs are only tested as a whole: against
   src/restarts.tests, with simulated kills, full disks and power cuts, and by test/restart.py.

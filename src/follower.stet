@@ -7,6 +7,7 @@ import ./cells { CellId }
 import ./edits
 import ./events { Edited, Event, Failed, Refused, Resumed, Start, Wanted }
 import ./helpers { Answer, Helpers }
+import ./output { Output }
 import ./progress { History, Progress }
 import ./sync_timer { SyncTimer }
 import ./tracker { Tracker }
@@ -38,6 +39,7 @@ type Follower {
   state: Tracker,
   pool: Helpers,
   kept: Progress,
+  stdout: Output,
   next_sync: SyncTimer = SyncTimer {},
   input: streams.LineReader,
   has_input_ended: Bool = false,
@@ -51,6 +53,7 @@ pub fn run(
   take state: Tracker,
   options: helpers.Options,
   take kept: Progress,
+  take stdout: Output,
   take history: History?,
 ) -> Problems {
   // The tracker's and the helpers' rules can't be got round by calling them from somewhere else.
@@ -65,10 +68,15 @@ pub fn run(
   claim never uses Progress.prepare_shape except [Follower.handle_answer]
   claim never uses events.Shape.new except [Tracker.accept]
 
+  // Nor can the order of the syncs, and nothing is printed without `Output` knowing.
+  claim never uses Progress.sync except [Follower.sync]
+  claim never uses system.Stdout except [Output.write]
+
   var follower = Follower {
     state,
     pool: Helpers.new(options),
     kept,
+    stdout,
     input: streams.LineReader.new(system.no_limit),
   }
 
@@ -103,7 +111,7 @@ fn Follower.follow(edit self, take history: History?) {
   while not (@has_input_ended
       and @state.schedule.jobs.is_empty()
       and @pool.is_idle()
-      and @kept.is_synced()) {
+      and @is_synced()) {
     if tasks.is_canceled() { fail Stop.canceled }
     match @wait() {
       :ok(chunk) => {
@@ -189,8 +197,11 @@ fn read_input(has_ended: Bool) -> Stdin.read {
   :canceled
 }
 
+// The output can be behind by itself, since an event such as `failed` doesn't change the state.
+fn Follower.is_synced(self) -> Bool { @stdout.is_synced and @kept.is_synced() }
+
 fn Follower.time_until_sync(self) -> Duration {
-  @next_sync.time_left(@kept.is_synced(), Clock.monotonic())
+  @next_sync.time_left(@is_synced(), Clock.monotonic())
 }
 
 fn Follower.time_until_work(self) -> Duration {
@@ -282,7 +293,7 @@ fn Follower.handle_answer(edit self, cell: CellId, take answer: Answer) {
 fn Follower.print(edit self, lines: Str) {
   tasks.cancel_when_with(
     edit @pool,
-    () => io.write_stdout(lines),
+    () => @stdout.write(lines),
     (edit pool) => pool.serve(),
   ) catch e {
     fail Stop.output_lost(e)
@@ -291,6 +302,14 @@ fn Follower.print(edit self, lines: Str) {
 
 // Helpers are served while this waits too, since a disk can be slow.
 fn Follower.sync(edit self) {
+  // The state says what has been printed, so that has to reach the disk first.
+  claim before Progress.sync(_) { Output.sync returned _ }
+  claim Output.write never called
+
+  tasks.cancel_when_with(edit @pool, () => @stdout.sync(), (edit pool) => pool.serve()) catch e {
+    fail Stop.output_lost(e)
+  }
+
   tasks.cancel_when_with(edit @pool, () => @kept.sync(), (edit pool) => pool.serve())
   @next_sync.note_sync()
 }

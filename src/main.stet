@@ -8,6 +8,7 @@ import system
 import ./follower
 import ./helpers
 import ./journal
+import ./output { Output }
 import ./progress { Progress }
 import ./schedule { Policy }
 import ./tables { Brain }
@@ -47,7 +48,7 @@ fn report_helper(options: Options, reason: Str) -> u8 {
 }
 
 // The history is none for a first run.
-data Loaded { brain: Brain, kept: Progress, history: progress.History? }
+data Loaded { brain: Brain, kept: Progress, stdout: Output, history: progress.History? }
 
 fn load(options: Options) -> Loaded {
   files = tables.read_files(options.folder.path())
@@ -59,11 +60,13 @@ fn load(options: Options) -> Loaded {
     (Progress.unsaved(), none)
   }
 
-  Loaded { brain: tables.parse(files.fragments, files.links, files.contacts), kept, history }
+  brain = tables.parse(files.fragments, files.links, files.contacts)
+  stdout = if options.state is none { Output.never_synced() } else { Output.open() }
+  Loaded { brain, kept, stdout, history }
 }
 
 fn follow(take loaded: Loaded, options: Options) -> u8 {
-  Loaded { brain, kept, history } = take loaded
+  Loaded { brain, kept, stdout, history } = take loaded
   pool = helpers.Options {
     program: options.helper,
     max_running: options.jobs,
@@ -77,7 +80,7 @@ fn follow(take loaded: Loaded, options: Options) -> u8 {
     retry_delay: options.retry_delay,
   }
 
-  problems = follower.run(Tracker.new(brain, policy), pool, kept, history) catch stop {
+  problems = follower.run(Tracker.new(brain, policy), pool, kept, stdout, history) catch stop {
     return match stop {
       :input_failed(reason) => report(2, "can't read the edits: {reason}")
       :input_differs(line) => report(2, "line {line} isn't the one that an earlier run dealt with")

@@ -1310,22 +1310,28 @@ fn write_pairs(pairs: Int) {
   write_file("brain/contacts.csv", "pre,post\n")
 }
 
-test "on a slow disk, a trickle of edits doesn't hold up the shapes that have settled" {
-  with_helper(
-    () => echo(),
-    () => {
-      write_pairs(300)
-      set_disk_fault(:slow(30ms))
-      process = start_command("brain --helper echo --settle 1s --state kept")
-      for pair in 0..300 {
-        process.type_text("join a{pair} b{pair}\n")
-        pass(20ms)
-      }
+fn with_echo(to_file: Bool, scene: fn()) {
+  if to_file { with_output_file(() => echo(), scene) } else { with_helper(() => echo(), scene) }
+}
 
-      expect shapes_in(process.stdout()).size >= 245
-      expect finish(process) == 0 and shapes_in(process.stdout()).size == 300
-    },
-  )
+fn shapes_from(process: HostProcess, to_file: Bool) -> List<Text> {
+  shapes_in(if to_file { output_in_file() } else { process.stdout() })
+}
+
+test "on a slow disk, a trickle of edits doesn't hold up the shapes that have settled" {
+  to_file = each(false, true)
+  with_echo(to_file, () => {
+    write_pairs(300)
+    set_disk_fault(:slow(30ms))
+    process = start_command("brain --helper echo --settle 1s --state kept")
+    for pair in 0..300 {
+      process.type_text("join a{pair} b{pair}\n")
+      pass(20ms)
+    }
+
+    expect shapes_from(process, to_file).size >= 245
+    expect finish(process) == 0 and shapes_from(process, to_file).size == 300
+  })
 }
 
 // From 4 ms to 4 s, with as many short times as long ones.
@@ -1336,31 +1342,30 @@ fn time_of(doublings: Doublings) -> Duration { 1ms * (1 << doublings) }
 test "whatever the pace of the edits and the disk, both shapes and syncs keep coming" (
   between_edits: Doublings,
   each_sync: Doublings,
+  to_file: Bool,
 ) {
   (gap, sync_time) = (time_of(between_edits), time_of(each_sync))
-  patience = 1100ms + sync_time * 2
-  with_helper(
-    () => echo(),
-    () => {
-      process = start_command("brain --helper echo --settle 1s --state kept")
-      pass(1m)
-      set_disk_fault(:slow(sync_time))
-      for cell in 2..=3 {
-        process.type_text("want {cell}\n")
-        began = Clock.monotonic()
-        earlier_syncs = Disk.sync_yielding.calls.size
-        while Clock.monotonic() - began < patience {
-          process.type_text("join a b\n")
-          pass(gap)
-        }
-
-        expect shapes_in(process.stdout()).has("{cell}")
-        expect Disk.sync_yielding.calls.size > earlier_syncs
+  syncs_in_a_round = 1 + Int(to_file)
+  patience = 1100ms + sync_time * syncs_in_a_round * 2
+  with_echo(to_file, () => {
+    process = start_command("brain --helper echo --settle 1s --state kept")
+    pass(1m)
+    set_disk_fault(:slow(sync_time))
+    for cell in 2..=3 {
+      process.type_text("want {cell}\n")
+      began = Clock.monotonic()
+      earlier_syncs = Disk.sync_yielding.calls.size
+      while Clock.monotonic() - began < patience {
+        process.type_text("join a b\n")
+        pass(gap)
       }
 
-      expect finish(process) == 0
-    },
-  )
+      expect shapes_from(process, to_file).has("{cell}")
+      expect Disk.sync_yielding.calls.size > earlier_syncs
+    }
+
+    expect finish(process) == 0
+  })
 }
 
 test "the last edits of a trickle are synced a quarter of a second after it stops" {
