@@ -70,6 +70,7 @@ pub fn run(
 
   // Nor can the order of the syncs, and nothing is printed without `Output` knowing.
   claim never uses Progress.sync except [Follower.sync]
+  claim never uses io.File.sync except [Follower.sync]
   claim never uses system.Stdout except [Output.write]
 
   var follower = Follower {
