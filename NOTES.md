@@ -47,7 +47,7 @@ For a request, which is a line `want CELL`:
 
 With `--state`, on any disk:
 
-22. Slow syncs may delay a shape, but never until the edits stop.
+22. A slow disk may delay a shape, but never until the edits stop.
 23. Once the follower is idle, a power cut takes nothing from an output file that it can sync. That file
     reaches the disk before each sync of the state.
 
@@ -64,7 +64,8 @@ With `--state`, on any disk:
   last line with no line ending, which may be part of a different edit.
 - Edits that are waiting to be read are applied before a shape is requested or published, even if
   they never pause. So replaying a log from a file only makes the shapes of the cells that survive it,
-  and input that comes faster than it can be applied holds up every shape.
+  and input that comes faster than it can be applied holds up every shape. Applying includes writing
+  the lines and their events, and the breaks for busy helpers, but not syncing.
 - An unchanged cell's shape isn't published again when a partner changes. So an older shape may name a
   partner that has since been retired, and the newer of two partners' shapes has their count.
 - Ancestry goes back to the starting cells, so it grows with the number of edits in a cell's past.

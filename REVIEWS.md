@@ -1,4 +1,6 @@
 # Reviews
+Each review describes the commit that it names. The three bugs below have since been fixed, and the owner
+has settled the points about `tail -F`, syncing the output, and `want` for a published cell.
 
 ## 2027-01-07, at b56fed6
 I found one bug, and no wrong cell, count or ancestry, and no lost event.
