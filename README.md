@@ -86,9 +86,9 @@ but its last command's code unless you `set -o pipefail`.
 An attempt that prints more than that has failed, however its helper ends, with the reason
 `the helper printed too much`. It's retried like any other.
 
-A backlog of edits adds little to a helper's time: about a quarter at most, plus the time of one edit.
-While a helper reads or prints a megabyte a second or more, the edits may slow to a fifth of their speed
-to allow that.
+A backlog of edits adds little to a helper's time. One that printed 205 MB in 3.7 s took 4.7 s while a cell
+of two million fragments was being cut and rejoined. To allow that, the edits may slow to a fifth of
+their speed while a helper reads or prints a lot.
 
 If a helper can't start because too many files are open, its cell keeps its place until a running helper
 has ended. That isn't an attempt, and has no `--retry-delay`. The follower says once, on standard error,

@@ -58,7 +58,8 @@ for earlier, call in zip(calls(), calls()[1:]):
 
 for error in ["EIO", "ENOSPC", "EDQUOT", "EROFS"]:
     print(f"after {error}, output was lost, and the state isn't synced")
-    code, errors = run(open("out", "w"), f"-P out -P {os.getcwd()}/kept/journal -e inject=fsync:error={error}")
+    fault = f"-P out -P {os.getcwd()}/kept/journal -e inject=fsync:error={error}"
+    code, errors = run(open("out", "w"), fault)
     assert code == 3 and "output was lost" in errors and "fsync journal" not in calls(), errors
 
 for error in ["EINVAL", "EOPNOTSUPP"]:
