@@ -1,54 +1,50 @@
 # Notes
 
-## Open questions
-- **Should a failed sync of the output make its shapes owed again?** For now the run only exits with 3.
-  The state already lists them as published, which is what keeps a kill to one repeat, so the next run
-  doesn't print them even if the disk lost them.
-
 ## Rules that must always hold
-1. Every fragment belongs to exactly one current cell, with just those that a path connects it to.
-2. A cut makes new cells only if no other path still connects its two sides, and then it always does.
-3. Edits never change the total number of contacts.
+With `--state`, these hold across all the runs on it, however each ends. README.md says what a power cut
+or a failed sync can cost.
+
+**Cells**
+
+1. Every fragment belongs to exactly one current cell, with just those that a path connects it to. So a
+   cut makes new cells exactly when no other path still connects its two sides.
+2. Edits never change the total number of contacts, and a request changes no cell and no count.
+3. An identifier always means the same fragments, and is never used twice. A cell keeps its identifier
+   until its fragments change.
+
+**Shapes**
+
 4. A shape is never published for a retired identifier. A cell is retired once this run has read the
-   edit that retires it, so without `--state`, a replay that stalls may publish it first.
-5. A cell keeps its identifier until its fragments change, and no identifier is used twice.
-6. A shape isn't requested while its cell is still being edited, and work on a vanished cell stops.
-7. In one run, every changed cell that survives is published once, or else reported as failed, unless
-   an earlier run on its state has published it. One that failed gets more attempts if it's then wanted.
+   edit that retires it, or any run on its state has printed that. So without `--state`, a replay that
+   stalls may publish it first.
+5. A shape isn't requested while its cell is still being edited, and work on a vanished cell stops.
+6. Every changed or wanted cell that survives stays owed a shape until all of that shape has been printed,
+   or else a `failed`. One that failed is owed it again when it's wanted, and after a restart.
+7. A published shape is never made again, apart from the one that rule 12 lets be repeated. A request for
+   it is refused, even if it's a starting cell or its partners have changed.
 8. A shape has just its cell's fragments and ancestry, and counts each contact for the cell at its far
    end.
+
+**Helpers**
+
 9. However many edits are waiting, helpers are still fed, read and stopped, and a signal is heeded. A
    backlog of other cells' edits never makes a helper fail that has ample time without it.
-10. No shape is longer than `--max-shape-bytes`, and none is ever cut short to fit it.
-11. However much one helper prints, the follower goes on, and other cells get their shapes. Nothing
-    beyond the limit is kept, even from a helper that's being stopped.
-12. While another helper is running, a shortage of open files never uses up an attempt.
+10. However much one helper prints, the follower goes on, and other cells get their shapes. Nothing beyond
+    `--max-shape-bytes` is kept or published, even from a helper that's being stopped, and no shape is
+    cut short to fit it.
+11. While another helper is running, a shortage of open files never uses up an attempt.
 
-Across all the runs on one `--state`, however each ends. README.md says what a power cut can cost.
+**With `--state`**
 
-13. An identifier always means the same fragments, and no shape is published for one that any run has
-    printed as retired.
-14. Every changed cell that survives stays owed until its whole shape has been printed.
-15. No event is lost. Only a run that was killed outright, or cut off while printing, leaves anything to
+12. No event is lost. Only a run that was killed outright, or cut off while printing, leaves anything to
     be repeated: the events of its last lines, and one shape at most. A disk that refuses to overwrite a
     byte, as one that's failing or a full one that copies on write may, can cause that repeat too.
-16. A shape that was published is never requested again, apart from the one that may be repeated.
-17. Until the input has matched all the lines that earlier runs dealt with, nothing is printed and no
+13. Until the input has matched all the lines that earlier runs dealt with, nothing is printed and no
     helper starts.
-18. A state that's damaged, in use, or for other tables or another log is refused and left as it was.
+14. A state that's damaged, in use, or for other tables or another log is refused and left as it was.
     The follower never silently starts over.
-
-For a request, which is a line `want CELL`:
-
-19. A request never changes any cell's fragments, identifier or counts.
-20. A wanted cell that survives is never left with neither a shape nor a `failed`, even across restarts.
-21. A request never makes a published shape again, even if the cell's partners have changed. It's
-    refused, for a starting cell too, and with or without `--state`.
-
-With `--state`, on any disk:
-
-22. A slow disk may delay a shape, but never until the edits stop.
-23. Once the follower is idle, a power cut takes nothing from an output file that it can sync. That file
+15. A slow disk may delay a shape, but never until the edits stop.
+16. Once the follower is idle, a power cut takes nothing from an output file that it can sync. That file
     reaches the disk before each sync of the state.
 
 ## Other rules
@@ -70,16 +66,12 @@ With `--state`, on any disk:
   partner that has since been retired, and the newer of two partners' shapes has their count.
 - Ancestry goes back to the starting cells, so it grows with the number of edits in a cell's past.
 - Shapes are requested in the order that they fall due, and published in the order that they finish.
-  Cells that fall due together, as at the end of the input, go by identifier, whichever was wanted first.
-- A cell is owed a shape until its `shape` or `failed` is printed. So a request that comes during its
-  last attempt adds no attempts.
+  Cells that fall due together, as at the end of the input, go by identifier.
+- A request that comes during a cell's last attempt adds no attempts.
 - A request for a cell that was published and then retired is refused as retired.
 - Where a reason repeats a request's word, bytes that aren't UTF-8 are shown as U+FFFD.
-- The summary on standard error counts refused requests among the refused edits.
 - Once a start has found too many files open, no cell's helper is started until a running one has ended.
-  One that's being stopped counts as running. Edits treat a cell that waits for room like any other.
-- If the system refuses a new process, as under `ulimit -u`, that's a failed attempt, even while other
-  helpers run.
+  One that's being stopped counts as running.
 - A helper has failed if it prints nothing but whitespace, or answers after its time is up. Its
   standard error goes to the follower's.
 - If a helper both prints too much and runs out of time, in either order, the reason is that it printed

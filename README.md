@@ -151,8 +151,9 @@ the state lists as printed, so only starting over gets such a shape back.
   idle. Until then it can lose what was printed since the last sync, as can the file of a run that was
   stopped by a signal or an error. That's usually printed again, but not if the system or a later run
   got the state to the disk first. If the disk reports an error for the file, output was lost, and the
-  run exits with 3. Only the contents are synced, so on a file system where that doesn't also save a new
-  file's name, sync its folder yourself.
+  run exits with 3. Its shapes still count as published, so only starting over gets them back. Only the
+  contents are synced, so on a file system where that doesn't also save a new file's name, sync its
+  folder yourself.
 - **A pipe, a socket or a terminal** can't be synced. A power cut can take whatever its reader hasn't
   saved to a disk, even while the follower is idle. So write `>> FILE`, and not `| tee FILE`. The same
   goes for a file that the follower can't open for reading as /dev/stdout, or whose file system has no
