@@ -20,45 +20,131 @@ with scenarios
 with Starts = StartLog {}
 
 // The helper takes 10 s, and its shape is the cell's identifier and fragments, as in "4: a b".
-fn mesh() -> u8 {
+fn slow_mesh() -> u8 {
   fragments = io.read_stdin() catch _ { return 1 }
   if tasks.sleep(10s) is not :woke { return 1 }
   Console.print("{Env.args()[0]}: {fragments.utf8_lossy().lines().join(" ")}")
   0
 }
 
+// Prints its cell's identifier, as the real `echo` does.
+fn echo() -> u8 {
+  Console.print("{Env.args()[0]}")
+  0
+}
+
+data Tables { fragments: Text, links: Text, contacts: Text }
+
 // Cell 1 is the ring a-b-c, cell 2 is d-e, and cell 3 is f.
-fn with_programs(follower: concurrent fn() -> u8, helper: concurrent fn() -> u8, scene: fn()) {
-  files: [(Str, [u8])] = [
-    ("brain/fragments.csv", "fragment\na\nb\nc\nd\ne\nf\n"),
-    ("brain/links.csv", "a,b\na,b\nb,c\nc,a\nd,e\n"),
-    ("brain/contacts.csv", "pre,post\na,d\na,d\nb,e\ne,f\nf,c\n"),
-  ]
-
-  sim.set_max_delay(0ms)
-  scenarios.run(follower, autostart: false, files: files, other_programs: _ => helper(), scene)
+const ring = Tables {
+  fragments: "fragment\na\nb\nc\nd\ne\nf\n",
+  links: "a,b\na,b\nb,c\nc,a\nd,e\n",
+  contacts: "pre,post\na,d\na,d\nb,e\ne,f\nf,c\n",
 }
 
-fn with_helper(helper: concurrent fn() -> u8, scene: fn()) { with_programs(main, helper, scene) }
-
-// The follower only has the open files for `room` helpers at once.
-fn with_room(room: Int, helper: concurrent fn() -> u8, scene: fn()) {
-  with_programs(() => {
-    with Exec = ScarceFiles { room } { main() }
-  }, helper, scene)
-}
-
-fn with_brain(scene: fn()) { with_helper(() => mesh(), scene) }
-
-const usual = "brain --helper mesh"
-
-fn lines(each_line: [Str]) -> Text { each_line.map(line => "{line}\n").join("") }
-
-const starting_cells = lines([
+const ring_cells = lines([
   `{"event":"start","cell":1,"fragments":["a","b","c"]}`,
   `{"event":"start","cell":2,"fragments":["d","e"]}`,
   `{"event":"start","cell":3,"fragments":["f"]}`,
 ])
+
+// Cell 1 is the chain a-b-c, cell 2 is d, and cell 3 is e.
+const chain = Tables {
+  fragments: "fragment\na\nb\nc\nd\ne\n",
+  links: "a,b\na,b\nb,c\n",
+  contacts: "pre,post\na,b\nc,d\nd,a\ne,a\n",
+}
+
+const chain_cells = lines([
+  `{"event":"start","cell":1,"fragments":["a","b","c"]}`,
+  `{"event":"start","cell":2,"fragments":["d"]}`,
+  `{"event":"start","cell":3,"fragments":["e"]}`,
+])
+
+// What `cut a b` leads to.
+const chain_halves = lines([
+  `{"event":"shape","cell":4,"fragments":["a"],"parents":[1],"ancestors":[1],`
+    + `"outputs":[{"cell":5,"contacts":1}],`
+    + `"inputs":[{"cell":2,"contacts":1},{"cell":3,"contacts":1}],"shape":"4\n"}`,
+  `{"event":"shape","cell":5,"fragments":["b","c"],"parents":[1],"ancestors":[1],`
+    + `"outputs":[{"cell":2,"contacts":1}],"inputs":[{"cell":4,"contacts":1}],"shape":"5\n"}`,
+])
+
+// What `join c d` or `join a d` leads to.
+const chain_with_d = lines([
+  `{"event":"shape","cell":4,"fragments":["a","b","c","d"],"parents":[1,2],"ancestors":[1,2],`
+    + `"outputs":[{"cell":4,"contacts":3}],`
+    + `"inputs":[{"cell":3,"contacts":1},{"cell":4,"contacts":3}],"shape":"4\n"}`,
+])
+
+// The tables of example/, where cell 1 is the ring a-b-c and cell 2 is d.
+const example = Tables {
+  fragments: "fragment\na\nb\nc\nd\n",
+  links: "a,b\na,b\nb,c\nc,a\n",
+  contacts: "pre,post\na,d\nb,d\nd,c\n",
+}
+
+const example_cells = lines([
+  `{"event":"start","cell":1,"fragments":["a","b","c"]}`,
+  `{"event":"start","cell":2,"fragments":["d"]}`,
+])
+
+// The fragments are a0, b0, a1, b1 and so on.
+fn unlinked_pairs(count: Int) -> Tables {
+  rows = List.filled_by(count, pair => "a{pair}\nb{pair}\n")
+  Tables { fragments: "fragment\n{rows.join("")}", links: "a,b\n", contacts: "pre,post\n" }
+}
+
+// Where the follower runs.
+type Surroundings =
+  | ordinary
+  | files_for(helpers: Int)  // There are only the open files for this many helpers at once.
+  | output_to_file
+
+fn follower_in(surroundings: Surroundings) -> u8 {
+  match surroundings {
+    :ordinary => main()
+    :files_for(room) => with Exec = ScarceFiles { room } { main() }
+    :output_to_file => with Stdout = OutputFile {} { main() }
+  }
+}
+
+// Runs the scene on a machine that has the tables in brain/, and the helpers `mesh`, `echo` and
+// `false`.
+fn with_machine(
+  brain: Tables = ring,
+  surroundings: Surroundings = :ordinary,
+  mesh: concurrent fn() -> u8 = slow_mesh,
+  scene: fn(),
+) {
+  files: [(Str, [u8])] = [
+    ("brain/fragments.csv", brain.fragments.bytes),
+    ("brain/links.csv", brain.links.bytes),
+    ("brain/contacts.csv", brain.contacts.bytes),
+  ]
+
+  sim.set_max_delay(0ms)
+  scenarios.run(
+    () => follower_in(surroundings),
+    autostart: false,
+    files: files,
+    other_programs: name => if name == "echo" { echo() } else { mesh() },
+    () => {
+      Exec.register("false", Script { code: 1 })
+      if surroundings is :output_to_file {
+        output_file.create() catch e { panic("can't make the output file: {e}") }
+      }
+
+      scene()
+    },
+  )
+}
+
+const usual = "brain --helper mesh"
+const keeping = "{usual} --state kept"
+const one_echo = "brain --helper echo --jobs 1"
+
+fn lines(each_line: [Str]) -> Text { each_line.map(line => "{line}\n").join("") }
 
 fn events_in(stdout: Str) -> List<events.Event> {
   stdout.lines().map(line => json.try_decode<events.Event>(line) else panic("not an event: {line}"))
@@ -82,13 +168,13 @@ fn finish(process: HostProcess) -> Int? {
 }
 
 test "with no edits, only the starting cells are printed" {
-  with_brain(() => {
-    expect run_command(usual) == CommandResult { stdout: starting_cells }
+  with_machine(() => {
+    expect run_command(usual) == CommandResult { stdout: ring_cells }
   })
 }
 
 test "a table that's missing or wrong stops the run" {
-  with_brain(() => {
+  with_machine(() => {
     expect run_command("lost --helper mesh") == CommandResult {
       exit_code: 2,
       stderr: "follower: \"lost/fragments.csv\": no such file or folder\n",
@@ -113,15 +199,15 @@ test "an option that's out of range stops the run" {
     "--max-shape-bytes 1.5",
     "--max-shape-bytes 1k",
   )
-  with_brain(() => {
+  with_machine(() => {
     run = run_command("{usual} {wrong}", input: "cut d e\n")
     expect run.exit_code == 2 and run.stdout == "" and run.stderr.contains(wrong.cut(' ').0)
   })
 }
 
 test "a cut makes new cells only once no other path is left" {
-  with_brain(() => {
-    stdout = starting_cells + lines([
+  with_machine(() => {
+    stdout = ring_cells + lines([
       `{"event":"edited","line":1,"retired":[],"created":[]}`,
       `{"event":"edited","line":3,"retired":[1],"created":[4,5]}`,
       `{"event":"edited","line":4,"retired":[3,5],"created":[6]}`,
@@ -139,8 +225,8 @@ test "a cut makes new cells only once no other path is left" {
 }
 
 test "a refused edit is reported, and the next is still applied" {
-  with_brain(() => {
-    stdout = starting_cells + lines([
+  with_machine(() => {
+    stdout = ring_cells + lines([
       `{"event":"refused","line":1,"reason":"there's no link between those fragments"}`,
       `{"event":"edited","line":2,"retired":[],"created":[]}`,
       `{"event":"refused","line":3,"reason":"the input ended in the middle of this line"}`,
@@ -155,7 +241,7 @@ test "a refused edit is reported, and the next is still applied" {
 }
 
 test "a cell that's being edited waits, and doesn't hold up one that has settled" {
-  with_brain(() => {
+  with_machine(() => {
     process = start_command(usual)
     process.type_text("join a f\ncut d e\n")
     pass(4s)
@@ -176,7 +262,7 @@ test "a cell that's being edited waits, and doesn't hold up one that has settled
 }
 
 test "the helper of a cell that vanishes is stopped, and its place is used again" {
-  with_brain(() => {
+  with_machine(() => {
     process = start_command("{usual} --jobs 1 --settle 1s")
     process.type_text("join a d\n")
     pass(2s)
@@ -188,7 +274,7 @@ test "the helper of a cell that vanishes is stopped, and its place is used again
 }
 
 test "no more helpers run at once than --jobs allows" {
-  with_brain(() => {
+  with_machine(() => {
     process = start_command("{usual} --jobs 3", piped_input: "cut d e\ncut a b\ncut a c\n")
     pass(9s)
     expect requests() == "4 5 6"
@@ -197,7 +283,7 @@ test "no more helpers run at once than --jobs allows" {
 }
 
 test "by default, four helpers run at once" {
-  with_brain(() => {
+  with_machine(() => {
     process = start_command(usual, piped_input: "cut d e\ncut a b\ncut a c\ncut b c\n")
     pass(9s)
     expect requests() == "4 5 6 8"
@@ -206,7 +292,7 @@ test "by default, four helpers run at once" {
 }
 
 test "by default, a helper that failed is tried again after 5 s" {
-  with_brain(() => {
+  with_machine(() => {
     Exec.register_once("mesh", Script { code: 1 })
     process = start_command(usual, piped_input: "join a d\n")
     pass(4999ms)
@@ -217,7 +303,7 @@ test "by default, a helper that failed is tried again after 5 s" {
 }
 
 test "a helper that fails has none of its output published" {
-  with_brain(() => {
+  with_machine(() => {
     Exec.register("mesh", Script { steps: [:stdout("half a mesh")], code: 3 }, ["4"])
     run = run_command(usual, input: "cut d e\n")
     expect run.exit_code == 1 and shapes_in(run.stdout) == ["5: e"] and requests() == "4 5 4 4"
@@ -228,7 +314,7 @@ test "a helper that fails has none of its output published" {
 }
 
 test "a helper that hangs is killed at its time limit, and then tried again" {
-  with_brain(() => {
+  with_machine(() => {
     Exec.register_once("mesh", Script { steps: [:sleep(24h)], ignores_signals: true })
     process = start_command("{usual} --timeout 1m --retry-delay 30s", piped_input: "join a d\n")
     pass(90s)
@@ -238,7 +324,7 @@ test "a helper that hangs is killed at its time limit, and then tried again" {
 }
 
 test "a cell that vanishes while it waits for a retry isn't tried again" {
-  with_brain(() => {
+  with_machine(() => {
     Exec.register("mesh", Script { code: 1 }, ["4"])
     process = start_command("{usual} --settle 0s")
     process.type_text("join a d\n")
@@ -249,7 +335,7 @@ test "a cell that vanishes while it waits for a retry isn't tried again" {
 }
 
 test "a helper that's missing stops the run" {
-  with_brain(() => {
+  with_machine(() => {
     Exec.only_scripts = true
     run = run_command(usual, input: "cut d e\n")
     expect run.exit_code == 2 and run.stderr == "follower: can't run mesh: no such file or folder\n"
@@ -257,7 +343,7 @@ test "a helper that's missing stops the run" {
 }
 
 test "a helper that goes missing later stops the run when a shape falls due" {
-  with_brain(() => {
+  with_machine(() => {
     process = start_command(usual)
     process.type_text("cut d e\n")
     pass(1s)
@@ -269,7 +355,7 @@ test "a helper that goes missing later stops the run when a shape falls due" {
 
 test "a signal stops the helpers, and nothing more is published" {
   (sent, exit_code) = each((SignalKind.term, 143), (SignalKind.int, 130), (SignalKind.hup, 129))
-  with_brain(() => {
+  with_machine(() => {
     process = start_command(usual)
     process.type_text("cut d e\n")
     pass(6s)
@@ -281,7 +367,7 @@ test "a signal stops the helpers, and nothing more is published" {
 }
 
 test "a reader that goes away stops the run and its helpers" {
-  with_brain(() => {
+  with_machine(() => {
     process = start_command(usual)
     process.type_text("cut d e\n")
     pass(6s)
@@ -295,53 +381,41 @@ const fewer_helpers =
   "follower: too many files are open, so fewer helpers are running than --jobs allows\n"
 
 test "a cell that finds no room keeps its place, and starts as soon as a helper has ended" {
-  with_room(
-    1,
-    () => mesh(),
-    () => {
-      process =
-        start_command("{usual} --attempts 1 --retry-delay 1h", piped_input: "cut d e\njoin a f\n")
-      expect process.wait_for_exit(30_001ms) == 0 and process.stderr() == fewer_helpers
-      expect shapes_in(process.stdout()) == ["4: d", "5: e", "6: a b c f"] and Starts.refused == 2
-    },
-  )
+  with_machine(ring, :files_for(1), () => {
+    process =
+      start_command("{usual} --attempts 1 --retry-delay 1h", piped_input: "cut d e\njoin a f\n")
+    expect process.wait_for_exit(30_001ms) == 0 and process.stderr() == fewer_helpers
+    expect shapes_in(process.stdout()) == ["4: d", "5: e", "6: a b c f"] and Starts.refused == 2
+  })
 }
 
 test "an edit retires a cell that's waiting for room, or restarts its wait to settle" {
   (line, next) = each(("cut a f", "7"), ("cut a b", "6"))
-  with_room(
-    1,
-    () => mesh(),
-    () => {
-      process = start_command(usual)
-      process.type_text("cut d e\njoin a f\n")
+  with_machine(ring, :files_for(1), () => {
+    process = start_command(usual)
+    process.type_text("cut d e\njoin a f\n")
 
-      // Cells 4 and 5 run from 5 s to 25 s, and cell 6 is refused at 15 s.
-      pass(22s)
-      process.type_text("{line}\n")
-      pass(4999ms)
-      expect requests() == "4 5" and Starts.refused == 2
-      pass(2ms)
-      expect requests() == "4 5 {next}" and finish(process) == 0
-    },
-  )
+    // Cells 4 and 5 run from 5 s to 25 s, and cell 6 is refused at 15 s.
+    pass(22s)
+    process.type_text("{line}\n")
+    pass(4999ms)
+    expect requests() == "4 5" and Starts.refused == 2
+    pass(2ms)
+    expect requests() == "4 5 {next}" and finish(process) == 0
+  })
 }
 
 test "with no other helper to wait for, a shortage of open files is a failed attempt" {
-  with_room(
-    0,
-    () => mesh(),
-    () => {
-      process = start_command("{usual} --attempts 2", piped_input: "cut d e\n")
-      pass(4999ms)
-      expect Starts.refused == 2
-      expect process.wait_for_exit(2ms) == 1 and Starts.refused == 4
-      reason = "the helper didn't start: too many files are open"
-      expect events_in(process.stdout()).last_items(2)
-        == [:failed(events.Failed { cell: 4, reason }), :failed(events.Failed { cell: 5, reason })]
-      expect process.stderr() == "follower: edits refused: 0, shapes failed: 2\n"
-    },
-  )
+  with_machine(ring, :files_for(0), () => {
+    process = start_command("{usual} --attempts 2", piped_input: "cut d e\n")
+    pass(4999ms)
+    expect Starts.refused == 2
+    expect process.wait_for_exit(2ms) == 1 and Starts.refused == 4
+    reason = "the helper didn't start: too many files are open"
+    expect events_in(process.stdout()).last_items(2)
+      == [:failed(events.Failed { cell: 4, reason }), :failed(events.Failed { cell: 5, reason })]
+    expect process.stderr() == "follower: edits refused: 0, shapes failed: 2\n"
+  })
 }
 
 type Spare = Int where -8 <= it <= 2
@@ -369,7 +443,7 @@ test "a shape is all that its helper printed, unless that's more bytes than the 
   }
 
   limit = max(printed.size + spare, 1)
-  with_brain(() => {
+  with_machine(() => {
     Exec.register("mesh", Script { steps, code: Int(is_broken), ignores_signals })
     run = run_command("{usual} --max-shape-bytes {limit} --attempts 2", input: "join a d\n")
     [.., :edited(_), outcome] = events_in(run.stdout) else panic("expected one outcome")
@@ -526,37 +600,33 @@ table Room | jobs: Int | files: Int {
 // Makes the edits, checks all that was printed and when each helper ran, and returns the latter.
 fn check_run(steps: [Step], plans: Plans, room: Room = :plenty) -> List<Run> {
   Workshop.plans = plans
-  with_room(
-    room.files,
-    () => planned_helper(),
-    () => {
-      Workshop.opened = Clock.monotonic()
-      var expected = Model.new()
-      process = start_command(
-        "{usual} --jobs {room.jobs} --settle {timing.settle}"
-          + " --attempts {timing.attempts} --retry-delay {timing.retry_delay}"
-          + " --max-shape-bytes {max_shape_bytes}"
-      )
+  with_machine(ring, :files_for(room.files), mesh: planned_helper, () => {
+    Workshop.opened = Clock.monotonic()
+    var expected = Model.new()
+    process = start_command(
+      "{usual} --jobs {room.jobs} --settle {timing.settle}"
+        + " --attempts {timing.attempts} --retry-delay {timing.retry_delay}"
+        + " --max-shape-bytes {max_shape_bytes}"
+    )
 
-      for step in steps {
-        process.type_text(step.make(edit expected, Workshop.now()))
-        pass(step.then.time)
-      }
+    for step in steps {
+      process.type_text(step.make(edit expected, Workshop.now()))
+      pass(step.then.time)
+    }
 
-      input_ended = Workshop.now()
-      exit_code = finish(process)
-      printed = events_in(process.stdout())
-      debts = expected.check_output(printed)
-      places = min(room.jobs, room.files)
-      History { model: expected, debts, runs: Workshop.runs, input_ended, places }.check()
-      expect exit_code == Int(printed.any(event => event is :refused(_) | :failed(_)))
+    input_ended = Workshop.now()
+    exit_code = finish(process)
+    printed = events_in(process.stdout())
+    debts = expected.check_output(printed)
+    places = min(room.jobs, room.files)
+    History { model: expected, debts, runs: Workshop.runs, input_ended, places }.check()
+    expect exit_code == Int(printed.any(event => event is :refused(_) | :failed(_)))
 
-      // A shortage is mentioned once, and each try for room takes a helper's end.
-      expect process.stderr().lines().count(line => "{line}\n" == fewer_helpers)
-        == min(Starts.refused, 1)
-      expect Starts.refused <= Workshop.runs.size
-    },
-  )
+    // A shortage is mentioned once, and each try for room takes a helper's end.
+    expect process.stderr().lines().count(line => "{line}\n" == fewer_helpers)
+      == min(Starts.refused, 1)
+    expect Starts.refused <= Workshop.runs.size
+  })
 
   Workshop.runs
 }
@@ -599,7 +669,7 @@ test "a helper that prints too much is stopped like a retired cell's, and is tri
 test "a helper that has two reasons to be stopped gets one SIGTERM, and no more time" {
   // It prints too much at 5 s, and its time runs out a second before or after that.
   timeout = each(4s, 6s)
-  with_brain(() => {
+  with_machine(() => {
     steps: List<ScriptStep> = [:read_to_end, :sleep(5s), :stdout("too much"), :sleep(1h)]
     Exec.register("mesh", Script { steps, ignores_signals: true })
     process = start_command(
@@ -616,7 +686,7 @@ test "a helper that has two reasons to be stopped gets one SIGTERM, and no more 
 test "a runaway whose cell vanishes gets no event, one SIGTERM, and no more time" {
   // It prints too much at 5 s, and its cell vanishes then, or a second before or after.
   vanishes = each(4s, 5s, 6s)
-  with_brain(() => {
+  with_machine(() => {
     steps: List<ScriptStep> = [:read_to_end, :sleep(5s), :stdout("too much"), :sleep(1h)]
     Exec.register("mesh", Script { steps, ignores_signals: true }, ["4"])
     Exec.register("mesh", Script { steps: [:read_to_end, :stdout("mesh")] }, ["5"])
@@ -633,23 +703,18 @@ test "a runaway whose cell vanishes gets no event, one SIGTERM, and no more time
 
 test "what a helper answers after its time is up isn't published" {
   Workshop.plans = [Plan { work: :very_slow, when_stopped: :answers_anyway }]
-  with_helper(
-    () => planned_helper(),
-    () => {
-      Workshop.opened = Clock.monotonic()
-      run = run_command("{usual} --timeout 15s --attempts 1", input: "join a d\n")
-      expect Workshop.runs.size == 1 and Workshop.runs[0].has_answered
-      expect run.exit_code == 1
-        and run.stdout
-          == starting_cells + lines([
-            `{"event":"edited","line":1,"retired":[1,2],"created":[4]}`,
-            `{"event":"failed","cell":4,"reason":"the helper took too long"}`,
-          ])
-    },
-  )
+  with_machine(mesh: planned_helper, () => {
+    Workshop.opened = Clock.monotonic()
+    run = run_command("{usual} --timeout 15s --attempts 1", input: "join a d\n")
+    expect Workshop.runs.size == 1 and Workshop.runs[0].has_answered
+    expect run.exit_code == 1
+      and run.stdout
+        == ring_cells + lines([
+          `{"event":"edited","line":1,"retired":[1,2],"created":[4]}`,
+          `{"event":"failed","cell":4,"reason":"the helper took too long"}`,
+        ])
+  })
 }
-
-const keeping = "{usual} --state kept"
 
 fn saved_state() -> List<u8>? { read_file_bytes("kept/journal") }
 
@@ -661,97 +726,75 @@ fn expect_refusal(command: Str, input: Str, message: Str) {
   expect saved_state() == earlier
 }
 
-// Prints its cell's identifier, as the real `echo` does.
-fn echo() -> u8 {
-  Console.print("{Env.args()[0]}")
-  0
-}
-
 test "eight runs on one state carry on from each other, or are refused" {
-  echoing = "brain --helper echo --jobs 1 --state kept"
+  echoing = "{one_echo} --state kept"
   failing = "brain --helper false --jobs 1 --attempts 1 --state kept"
-  contacts = "pre,post\na,b\nc,d\nd,a\ne,a\n"
   monday = "# Monday\ncut a b\njoin a zz\njoin a d\ncut b c\n"
   tuesday = "{monday}\njoin c d\n# Tuesday\n"
   wednesday = "{tuesday}join b e\n"
-  with_helper(
-    () => echo(),
-    () => {
-      Exec.register("false", Script { code: 1 })
-      write_file("brain/fragments.csv", "fragment\na\nb\nc\nd\ne\n")
-      write_file("brain/links.csv", "a,b\na,b\nb,c\n")
-      write_file("brain/contacts.csv", contacts)
+  with_machine(chain, () => {
+    expect run_command(echoing, input: "# Monday\ncut a b\njoin a zz\njoin a d") == CommandResult {
+      exit_code: 1,
+      stdout: chain_cells
+        + lines([
+          `{"event":"edited","line":2,"retired":[1],"created":[4,5]}`,
+          `{"event":"refused","line":3,"reason":"there's no fragment zz"}`,
+          `{"event":"refused","line":4,"reason":"the input ended in the middle of this line"}`,
+        ])
+        + chain_halves,
+      stderr: "follower: edits refused: 2, shapes failed: 0\n",
+    }
 
-      expect run_command(echoing, input: "# Monday\ncut a b\njoin a zz\njoin a d")
-        == CommandResult {
-          exit_code: 1,
-          stdout: lines([
-            `{"event":"start","cell":1,"fragments":["a","b","c"]}`,
-            `{"event":"start","cell":2,"fragments":["d"]}`,
-            `{"event":"start","cell":3,"fragments":["e"]}`,
-            `{"event":"edited","line":2,"retired":[1],"created":[4,5]}`,
-            `{"event":"refused","line":3,"reason":"there's no fragment zz"}`,
-            `{"event":"refused","line":4,"reason":"the input ended in the middle of this line"}`,
-            `{"event":"shape","cell":4,"fragments":["a"],"parents":[1],"ancestors":[1],`
-              + `"outputs":[{"cell":5,"contacts":1}],`
-              + `"inputs":[{"cell":2,"contacts":1},{"cell":3,"contacts":1}],"shape":"4\n"}`,
-            `{"event":"shape","cell":5,"fragments":["b","c"],"parents":[1],"ancestors":[1],`
-              + `"outputs":[{"cell":2,"contacts":1}],"inputs":[{"cell":4,"contacts":1}],"shape":"5\n"}`,
-          ]),
-          stderr: "follower: edits refused: 2, shapes failed: 0\n",
-        }
+    expect run_command(failing, input: monday) == CommandResult {
+      exit_code: 1,
+      stdout: lines([
+        `{"event":"resumed","line":3,"owed":[]}`,
+        `{"event":"edited","line":4,"retired":[2,4],"created":[6]}`,
+        `{"event":"edited","line":5,"retired":[5],"created":[7,8]}`,
+        `{"event":"failed","cell":6,"reason":"the helper exited with code 1"}`,
+        `{"event":"failed","cell":7,"reason":"the helper exited with code 1"}`,
+        `{"event":"failed","cell":8,"reason":"the helper exited with code 1"}`,
+      ]),
+      stderr: "follower: edits refused: 0, shapes failed: 3\n",
+    }
 
-      expect run_command(failing, input: monday) == CommandResult {
-        exit_code: 1,
-        stdout: lines([
-          `{"event":"resumed","line":3,"owed":[]}`,
-          `{"event":"edited","line":4,"retired":[2,4],"created":[6]}`,
-          `{"event":"edited","line":5,"retired":[5],"created":[7,8]}`,
-          `{"event":"failed","cell":6,"reason":"the helper exited with code 1"}`,
-          `{"event":"failed","cell":7,"reason":"the helper exited with code 1"}`,
-          `{"event":"failed","cell":8,"reason":"the helper exited with code 1"}`,
-        ]),
-        stderr: "follower: edits refused: 0, shapes failed: 3\n",
-      }
+    expect run_command(echoing, input: tuesday) == CommandResult {
+      stdout: lines([
+        `{"event":"resumed","line":5,"owed":[6,7,8]}`,
+        `{"event":"edited","line":7,"retired":[6,8],"created":[9]}`,
+        `{"event":"shape","cell":7,"fragments":["b"],"parents":[5],"ancestors":[1,5],`
+          + `"outputs":[],"inputs":[{"cell":9,"contacts":1}],"shape":"7\n"}`,
+        `{"event":"shape","cell":9,"fragments":["a","c","d"],"parents":[6,8],`
+          + `"ancestors":[1,2,4,5,6,8],"outputs":[{"cell":7,"contacts":1},{"cell":9,"contacts":2}],`
+          + `"inputs":[{"cell":3,"contacts":1},{"cell":9,"contacts":2}],"shape":"9\n"}`,
+      ]),
+    }
 
-      expect run_command(echoing, input: tuesday) == CommandResult {
-        stdout: lines([
-          `{"event":"resumed","line":5,"owed":[6,7,8]}`,
-          `{"event":"edited","line":7,"retired":[6,8],"created":[9]}`,
-          `{"event":"shape","cell":7,"fragments":["b"],"parents":[5],"ancestors":[1,5],`
-            + `"outputs":[],"inputs":[{"cell":9,"contacts":1}],"shape":"7\n"}`,
-          `{"event":"shape","cell":9,"fragments":["a","c","d"],"parents":[6,8],`
-            + `"ancestors":[1,2,4,5,6,8],"outputs":[{"cell":7,"contacts":1},{"cell":9,"contacts":2}],`
-            + `"inputs":[{"cell":3,"contacts":1},{"cell":9,"contacts":2}],"shape":"9\n"}`,
-        ]),
-      }
+    expect_refusal(
+      echoing,
+      wednesday.replace("zz", "e"),
+      "line 3 isn't the one that an earlier run dealt with",
+    )
+    expect_refusal(
+      echoing,
+      monday,
+      "the input ended without line 6, which an earlier run dealt with",
+    )
+    write_file("brain/contacts.csv", chain.contacts.replace("e,a", "e,b"))
+    expect_refusal(echoing, wednesday, "changed since the first run: contacts.csv")
+    write_file("brain/contacts.csv", chain.contacts)
 
-      expect_refusal(
-        echoing,
-        wednesday.replace("zz", "e"),
-        "line 3 isn't the one that an earlier run dealt with",
-      )
-      expect_refusal(
-        echoing,
-        monday,
-        "the input ended without line 6, which an earlier run dealt with",
-      )
-      write_file("brain/contacts.csv", contacts.replace("e,a", "e,b"))
-      expect_refusal(echoing, wednesday, "changed since the first run: contacts.csv")
-      write_file("brain/contacts.csv", contacts)
-
-      nothing_owed = `{"event":"resumed","line":8,"owed":[]}`
-      expect run_command(failing, input: tuesday) == CommandResult { stdout: lines([nothing_owed]) }
-      expect run_command(echoing, input: wednesday) == CommandResult {
-        stdout: lines([
-          nothing_owed,
-          `{"event":"edited","line":9,"retired":[3,7],"created":[10]}`,
-          `{"event":"shape","cell":10,"fragments":["b","e"],"parents":[3,7],"ancestors":[1,3,5,7],`
-            + `"outputs":[{"cell":9,"contacts":1}],"inputs":[{"cell":9,"contacts":1}],"shape":"10\n"}`,
-        ]),
-      }
-    },
-  )
+    nothing_owed = `{"event":"resumed","line":8,"owed":[]}`
+    expect run_command(failing, input: tuesday) == CommandResult { stdout: lines([nothing_owed]) }
+    expect run_command(echoing, input: wednesday) == CommandResult {
+      stdout: lines([
+        nothing_owed,
+        `{"event":"edited","line":9,"retired":[3,7],"created":[10]}`,
+        `{"event":"shape","cell":10,"fragments":["b","e"],"parents":[3,7],"ancestors":[1,3,5,7],`
+          + `"outputs":[{"cell":9,"contacts":1}],"inputs":[{"cell":9,"contacts":1}],"shape":"10\n"}`,
+      ]),
+    }
+  })
 }
 
 fn resumed(line: Size, owed: [Size] = []) -> events.Event {
@@ -761,7 +804,7 @@ fn resumed(line: Size, owed: [Size] = []) -> events.Event {
 test "a power cut costs nothing once the follower has caught up" {
   (time, published) = each((1s, 0), (16s, 1), (26s, 2))
   made: List<Size> = [4, 5]
-  with_brain(() => {
+  with_machine(() => {
     start_command("{keeping} --jobs 1").type_text("cut d e\n")
     pass(time)
     power_loss()
@@ -773,7 +816,7 @@ test "a power cut costs nothing once the follower has caught up" {
 }
 
 test "a sync that fails stops the run and its helpers" {
-  with_brain(() => {
+  with_machine(() => {
     process = start_command(keeping)
     process.type_text("cut d e\n")
     pass(6s)
@@ -838,8 +881,7 @@ type Sessions = List<Session> where it.size <= 4
 test "however each run ends, the next carries on, and nothing is lost or printed twice" (
   sessions: Sessions,
 ) {
-  with_brain(() => {
-    Exec.register("false", Script { code: 1 })
+  with_machine(() => {
     var series = Series { expected: Model.new() }
     for session in sessions {
       helper = if session.has_broken_helper { "false" } else { "mesh" }
@@ -881,7 +923,7 @@ test "however each run ends, the next carries on, and nothing is lost or printed
 
 // The faults that lose what has been written are in the next test.
 test "any write may be cut short, find the disk full, or be the last before a kill" {
-  with_brain(() => {
+  with_machine(() => {
     var series = Series { expected: Model.new() }
     simulate(only: [:crash, :disk_full, :cut_short, :slow], () => {
       for (a, b) in [(3, 4), (3, 5)] {
@@ -901,7 +943,7 @@ test "any write may be cut short, find the disk full, or be the last before a ki
 
 test "a power cut or a failing disk can cost repeats or the whole state, but never an event" {
   log = "cut d e\nwant 1\njoin d f\n"
-  with_brain(() => {
+  with_machine(() => {
     command = "{keeping} --jobs 1 --timeout 1m"
     earlier = simulate(() => {
       process = start_command(command, piped_input: log)
@@ -927,7 +969,7 @@ test "a first run prints just what a run without a state does, and that saves no
 ) {
   var expected = Model.new()
   log = steps.map(step => step.make(edit expected, 0s)).join("")
-  with_brain(() => {
+  with_machine(() => {
     without_state = run_command("{usual} --jobs 1", input: log)
     expect main_host()
       .edit_disk((edit disk) => disk.files.keys())
@@ -937,21 +979,20 @@ test "a first run prints just what a run without a state does, and that saves no
 }
 
 test "a run whose start events are lost leaves the next a first run, with any tables" {
-  with_brain(() => {
+  with_machine(() => {
     write_file("brain/contacts.csv", "pre,post\n")
     process = start_command(keeping)
     process.close_output()
     expect finish(process) == 3
 
     write_file("brain/contacts.csv", "pre,post\na,b\n")
-    expect run_command(keeping) == CommandResult { stdout: starting_cells }
+    expect run_command(keeping) == CommandResult { stdout: ring_cells }
     expect events_in(run_command(keeping).stdout) == [resumed(0)]
   })
 }
 
 test "the cells that are owed wait to settle from when the log has matched, and follow new edits" {
-  with_brain(() => {
-    Exec.register("false", Script { code: 1 })
+  with_machine(() => {
     log = "cut d e\njoin a f\ncut a b\n"
     expect run_command("brain --helper false --state kept", input: log).exit_code == 1
 
@@ -979,7 +1020,7 @@ test "lines have to match byte for byte, even where they'd mean the same" {
     ("\u{feff}# one\n\r\ncut d e \n", 3),
   )
 
-  with_brain(() => {
+  with_machine(() => {
     log = "\u{feff}# one\n\r\ncut d e\n"
     expect run_command(keeping, input: "{log}# unfinished").exit_code == 0
     expect_refusal(keeping, input, "line {line} isn't the one that an earlier run dealt with")
@@ -993,7 +1034,7 @@ test "lines have to match byte for byte, even where they'd mean the same" {
 }
 
 test "a table that has changed is named, even if it makes another wrong" {
-  with_brain(() => {
+  with_machine(() => {
     expect run_command(keeping).exit_code == 0
     write_file("brain/fragments.csv", "fragment\na\n")
     expect_refusal(keeping, "", "changed since the first run: fragments.csv")
@@ -1003,18 +1044,18 @@ test "a table that has changed is named, even if it makes another wrong" {
 }
 
 test "of several followers that start on one folder, just one runs" {
-  with_brain(() => {
+  with_machine(() => {
     processes = [0, 1, 2].map(_ => start_command(keeping))
     pass(1s)
     [running] = processes.filter(process => process.exit_code() is none) else panic("expected one")
     expect processes.count(process => process.exit_code() == 2 and process.stdout() == "") == 2
     expect_refusal(keeping, "cut d e\n", "another follower is using the state's folder")
-    expect finish(running) == 0 and running.stdout() == starting_cells
+    expect finish(running) == 0 and running.stdout() == ring_cells
   })
 }
 
 test "a state that's damaged or can't be used is refused" {
-  with_brain(() => {
+  with_machine(() => {
     expect run_command(keeping, input: "cut d e\n").exit_code == 0
     whole = saved_state() else panic("it was saved")
     write_file("kept/journal", whole[..each(0, whole.size / 2, whole.size - 1)])
@@ -1025,46 +1066,8 @@ test "a state that's damaged or can't be used is refused" {
   })
 }
 
-// Cell 1 is the chain a-b-c, cell 2 is d, and cell 3 is e.
-fn with_chain(scene: fn()) {
-  with_helper(
-    () => echo(),
-    () => {
-      Exec.register("false", Script { code: 1 })
-      write_file("brain/fragments.csv", "fragment\na\nb\nc\nd\ne\n")
-      write_file("brain/links.csv", "a,b\na,b\nb,c\n")
-      write_file("brain/contacts.csv", "pre,post\na,b\nc,d\nd,a\ne,a\n")
-      scene()
-    },
-  )
-}
-
-const one_echo = "brain --helper echo --jobs 1"
-
-const chain_cells = lines([
-  `{"event":"start","cell":1,"fragments":["a","b","c"]}`,
-  `{"event":"start","cell":2,"fragments":["d"]}`,
-  `{"event":"start","cell":3,"fragments":["e"]}`,
-])
-
-// What `cut a b` leads to.
-const chain_halves = lines([
-  `{"event":"shape","cell":4,"fragments":["a"],"parents":[1],"ancestors":[1],`
-    + `"outputs":[{"cell":5,"contacts":1}],`
-    + `"inputs":[{"cell":2,"contacts":1},{"cell":3,"contacts":1}],"shape":"4\n"}`,
-  `{"event":"shape","cell":5,"fragments":["b","c"],"parents":[1],"ancestors":[1],`
-    + `"outputs":[{"cell":2,"contacts":1}],"inputs":[{"cell":4,"contacts":1}],"shape":"5\n"}`,
-])
-
-// What `join c d` or `join a d` leads to.
-const chain_with_d = lines([
-  `{"event":"shape","cell":4,"fragments":["a","b","c","d"],"parents":[1,2],"ancestors":[1,2],`
-    + `"outputs":[{"cell":4,"contacts":3}],`
-    + `"inputs":[{"cell":3,"contacts":1},{"cell":4,"contacts":3}],"shape":"4\n"}`,
-])
-
 test "a wanted starting cell gets a shape, with no parents or ancestors" {
-  with_chain(() => {
+  with_machine(chain, () => {
     stdout = chain_cells + lines([
       `{"event":"wanted","line":1,"cell":1}`,
       `{"event":"shape","cell":1,"fragments":["a","b","c"],"parents":[],"ancestors":[],`
@@ -1078,7 +1081,7 @@ test "a wanted starting cell gets a shape, with no parents or ancestors" {
 }
 
 test "a cell that's wanted twice gets one shape, which counts its current partners" {
-  with_chain(() => {
+  with_machine(chain, () => {
     stdout = chain_cells + lines([
       `{"event":"wanted","line":2,"cell":2}`,
       `{"event":"wanted","line":3,"cell":3}`,
@@ -1096,7 +1099,7 @@ test "a cell that's wanted twice gets one shape, which counts its current partne
 }
 
 test "an edit retires a wanted cell, and a new cell that's wanted gets one shape" {
-  with_chain(() => {
+  with_machine(chain, () => {
     stdout = chain_cells + lines([
       `{"event":"wanted","line":1,"cell":2}`,
       `{"event":"edited","line":2,"retired":[1,2],"created":[4]}`,
@@ -1109,7 +1112,7 @@ test "an edit retires a wanted cell, and a new cell that's wanted gets one shape
 }
 
 test "a request that can't be met is refused" {
-  with_chain(() => {
+  with_machine(chain, () => {
     stdout = chain_cells + lines([
       `{"event":"edited","line":1,"retired":[1],"created":[4,5]}`,
       `{"event":"refused","line":2,"reason":"cell 1 has been retired"}`,
@@ -1131,7 +1134,7 @@ test "a request that can't be met is refused" {
 }
 
 test "a wanted starting cell stays owed across restarts, until it's published or retired" {
-  with_chain(() => {
+  with_machine(chain, () => {
     log = "want 2\nwant 3\n"
     expect run_command("brain --helper false --jobs 1 --attempts 1 --state kept", input: log)
       == CommandResult {
@@ -1202,7 +1205,7 @@ test "a published shape isn't made again, in that run or a later one" {
   (first, cell) = each(("join a d", 4), ("want 2", 2))
   command = each(usual, keeping)
   refusal = events.Refused { line: 2, reason: "cell {cell} has already been published" }
-  with_brain(() => {
+  with_machine(() => {
     process = start_command(command)
     process.type_text("{first}\n")
     pass(1m)
@@ -1219,26 +1222,8 @@ test "a published shape isn't made again, in that run or a later one" {
   })
 }
 
-// The tables of example/, where cell 1 is the ring a-b-c and cell 2 is d.
-fn with_example(scene: fn()) {
-  with_helper(
-    () => echo(),
-    () => {
-      write_file("brain/fragments.csv", "fragment\na\nb\nc\nd\n")
-      write_file("brain/links.csv", "a,b\na,b\nb,c\nc,a\n")
-      write_file("brain/contacts.csv", "pre,post\na,d\nb,d\nd,c\n")
-      scene()
-    },
-  )
-}
-
-const example_cells = lines([
-  `{"event":"start","cell":1,"fragments":["a","b","c"]}`,
-  `{"event":"start","cell":2,"fragments":["d"]}`,
-])
-
 test "every line that arrives is a new line, even if the log is sent twice" {
-  with_example(() => {
+  with_machine(example, () => {
     stdout = example_cells + lines([
       `{"event":"edited","line":1,"retired":[1,2],"created":[3]}`,
       `{"event":"edited","line":2,"retired":[3],"created":[4,5]}`,
@@ -1262,7 +1247,7 @@ fn expect_missing(helper: Str, options: Str, input: Str) {
 }
 
 test "a helper that's missing is refused at the start, and the state carries on without that run" {
-  with_example(() => {
+  with_machine(example, () => {
     expect_missing("./no-such-helper", "", "")
 
     command = "{one_echo} --state kept"
@@ -1302,16 +1287,8 @@ test "a helper that's missing is refused at the start, and the state carries on 
   })
 }
 
-// There are this many pairs of fragments, and no links.
-fn write_pairs(pairs: Int) {
-  rows = List.filled_by(pairs, pair => "a{pair}\nb{pair}\n")
-  write_file("brain/fragments.csv", "fragment\n{rows.join("")}")
-  write_file("brain/links.csv", "a,b\n")
-  write_file("brain/contacts.csv", "pre,post\n")
-}
-
-fn with_echo(to_file: Bool, scene: fn()) {
-  if to_file { with_output_file(() => echo(), scene) } else { with_helper(() => echo(), scene) }
+fn output_to(is_file: Bool) -> Surroundings {
+  if is_file { :output_to_file } else { :ordinary }
 }
 
 fn shapes_from(process: HostProcess, to_file: Bool) -> List<Text> {
@@ -1320,8 +1297,7 @@ fn shapes_from(process: HostProcess, to_file: Bool) -> List<Text> {
 
 test "on a slow disk, a trickle of edits doesn't hold up the shapes that have settled" {
   to_file = each(false, true)
-  with_echo(to_file, () => {
-    write_pairs(300)
+  with_machine(unlinked_pairs(300), output_to(to_file), () => {
     set_disk_fault(:slow(30ms))
     process = start_command("brain --helper echo --settle 1s --state kept")
     for pair in 0..300 {
@@ -1347,7 +1323,7 @@ test "whatever the pace of the edits and the disk, both shapes and syncs keep co
   (gap, sync_time) = (time_of(between_edits), time_of(each_sync))
   syncs_in_a_round = 1 + Int(to_file)
   patience = 1100ms + sync_time * syncs_in_a_round * 2
-  with_echo(to_file, () => {
+  with_machine(ring, output_to(to_file), () => {
     process = start_command("brain --helper echo --settle 1s --state kept")
     pass(1m)
     set_disk_fault(:slow(sync_time))
@@ -1370,7 +1346,7 @@ test "whatever the pace of the edits and the disk, both shapes and syncs keep co
 
 test "the last edits of a trickle are synced a quarter of a second after it stops" {
   edits = each(1, 30, 50, 51, 80)
-  with_brain(() => {
+  with_machine(() => {
     process = start_command(keeping)
     for _ in 0..edits {
       pass(20ms)
@@ -1384,32 +1360,16 @@ test "the last edits of a trickle are synced a quarter of a second after it stop
   })
 }
 
-fn with_output_file(helper: concurrent fn() -> u8, scene: fn()) {
-  with_programs(
-    () => {
-      with Stdout = OutputFile {} { main() }
-    },
-    helper,
-    () => {
-      output_file.create() catch e { panic("can't make the output file: {e}") }
-      scene()
-    },
-  )
-}
-
 fn output_in_file() -> Text { read_file("kept/out") else panic("a run has made it") }
 
 test "a power cut takes no shape from the output file of an idle follower" {
-  with_output_file(
-    () => mesh(),
-    () => {
-      start_command(keeping).type_text("join a d\n")
-      pass(1m)
-      expect shapes_in(output_in_file()) == ["4: a b c d e"]
-      power_loss()
-      expect shapes_in(output_in_file()) == ["4: a b c d e"]
-    },
-  )
+  with_machine(ring, :output_to_file, () => {
+    start_command(keeping).type_text("join a d\n")
+    pass(1m)
+    expect shapes_in(output_in_file()) == ["4: a b c d e"]
+    power_loss()
+    expect shapes_in(output_in_file()) == ["4: a b c d e"]
+  })
 }
 
 // Some events change nothing in the state: `failed`, and the refusal of an unfinished line.
@@ -1418,26 +1378,23 @@ test "whatever an idle or finished follower printed last, a power cut takes noth
   has_broken_helper: Bool,
   is_finished: Bool,
 ) {
-  with_output_file(
-    () => mesh(),
-    () => {
-      if has_broken_helper { Exec.register("mesh", Script { code: 1 }) }
-      var expected = Model.new()
-      process = start_command(keeping)
-      for step in steps {
-        process.type_text(step.make(edit expected, 0s))
-        pass(step.then.time)
-      }
+  with_machine(ring, :output_to_file, () => {
+    if has_broken_helper { Exec.register("mesh", Script { code: 1 }) }
+    var expected = Model.new()
+    process = start_command(keeping)
+    for step in steps {
+      process.type_text(step.make(edit expected, 0s))
+      pass(step.then.time)
+    }
 
-      pass(1m)
-      if is_finished {
-        process.type_text("join a")
-        expect finish(process) == 1
-      }
+    pass(1m)
+    if is_finished {
+      process.type_text("join a")
+      expect finish(process) == 1
+    }
 
-      printed = output_in_file()
-      power_loss()
-      expect printed.starts_with(starting_cells) and output_in_file() == printed
-    },
-  )
+    printed = output_in_file()
+    power_loss()
+    expect printed.starts_with(ring_cells) and output_in_file() == printed
+  })
 }
