@@ -242,11 +242,11 @@ processes:
   follower's output file. Slow disks and power cuts are simulated, and test/syncs.py traces real syncs.
 - The state's file and its lock, noticing damage, comparing the input and the tables, and saving and
   replaying the right lines. So the promises about several runs are only tested as a whole: against
-  src/restarts.tests, with simulated kills, full disks and power cuts, and by test/restart.py.
+  src/scenes/support/subscriber.tests, with simulated kills, full disks and power cuts, and by test/restart.py.
 
 The widest of those tests draws edits and requests, including refused ones, along with helpers that are
 slow, fail, print too much, answer after they're told to stop or never stop, on machines that may be
-short of open files. It checks each event against src/model.tests, and when each helper starts and stops
-against src/timing.tests.
+short of open files. It checks each event against src/scenes/support/model.tests, and when each helper starts and stops
+against src/scenes/support/timing.tests.
 
 That no more than `--jobs` helpers run, and only one for each cell, is checked at each start.

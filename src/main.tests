@@ -1,26 +1,37 @@
 // These tests run the real main on a simulated machine, with simulated helpers.
 import exec { Script, ScriptStep }
-import json
+import io
 import sim
-import sockets
 import tasks
 import unix { SignalKind }
 import server/scenarios {
-  main_host, power_loss, read_file, set_disk_fault, CommandResult, HostProcess, read_file_bytes,
-  run_command, start_command, write_file,
+  CommandResult, HostProcess, main_host, power_loss, read_file, run_command, set_disk_fault,
+  start_command, write_file,
 }
 import ./events
-import ./model { Model, names }
-import ./output_file { OutputFile }
-import ./restarts { Subscriber }
-import ./scarce_files { ScarceFiles, StartLog, Starts }
-import ./timing { History, Run }
+import ./scenes/support/brains {
+  Tables, chain, chain_cells, chain_halves, chain_with_d, example, example_cells, ring, ring_cells,
+  unlinked_pairs,
+}
+import ./scenes/support/commands {
+  events_in, expect_refusal, fewer_helpers, finish, keeping, lines, one_echo, pass, requests,
+  resumed, saved_state, shapes_in, usual,
+}
+import ./scenes/support/diary {
+  Diary, Plan, Plans, Reaction, Room, Workshop, check_run, planned_helper, runaway_delay,
+}
+import ./scenes/support/model { Model }
+import ./scenes/support/output_file { OutputFile }
+import ./scenes/support/scarce_files { ScarceFiles, StartLog, Starts }
+import ./scenes/support/series { Series }
+import ./scenes/support/steps { FewSteps, Step, Steps }
 
 with scenarios
 with Starts = StartLog {}
+with Workshop = Diary {}
 
 // The helper takes 10 s, and its shape is the cell's identifier and fragments, as in "4: a b".
-fn slow_mesh() -> u8 {
+pub fn slow_mesh() -> u8 {
   fragments = io.read_stdin() catch _ { return 1 }
   if tasks.sleep(10s) is not :woke { return 1 }
   Console.print("{Env.args()[0]}: {fragments.utf8_lossy().lines().join(" ")}")
@@ -33,70 +44,8 @@ fn echo() -> u8 {
   0
 }
 
-data Tables { fragments: Text, links: Text, contacts: Text }
-
-// Cell 1 is the ring a-b-c, cell 2 is d-e, and cell 3 is f.
-const ring = Tables {
-  fragments: "fragment\na\nb\nc\nd\ne\nf\n",
-  links: "a,b\na,b\nb,c\nc,a\nd,e\n",
-  contacts: "pre,post\na,d\na,d\nb,e\ne,f\nf,c\n",
-}
-
-const ring_cells = lines([
-  `{"event":"start","cell":1,"fragments":["a","b","c"]}`,
-  `{"event":"start","cell":2,"fragments":["d","e"]}`,
-  `{"event":"start","cell":3,"fragments":["f"]}`,
-])
-
-// Cell 1 is the chain a-b-c, cell 2 is d, and cell 3 is e.
-const chain = Tables {
-  fragments: "fragment\na\nb\nc\nd\ne\n",
-  links: "a,b\na,b\nb,c\n",
-  contacts: "pre,post\na,b\nc,d\nd,a\ne,a\n",
-}
-
-const chain_cells = lines([
-  `{"event":"start","cell":1,"fragments":["a","b","c"]}`,
-  `{"event":"start","cell":2,"fragments":["d"]}`,
-  `{"event":"start","cell":3,"fragments":["e"]}`,
-])
-
-// What `cut a b` leads to.
-const chain_halves = lines([
-  `{"event":"shape","cell":4,"fragments":["a"],"parents":[1],"ancestors":[1],`
-    + `"outputs":[{"cell":5,"contacts":1}],`
-    + `"inputs":[{"cell":2,"contacts":1},{"cell":3,"contacts":1}],"shape":"4\n"}`,
-  `{"event":"shape","cell":5,"fragments":["b","c"],"parents":[1],"ancestors":[1],`
-    + `"outputs":[{"cell":2,"contacts":1}],"inputs":[{"cell":4,"contacts":1}],"shape":"5\n"}`,
-])
-
-// What `join c d` or `join a d` leads to.
-const chain_with_d = lines([
-  `{"event":"shape","cell":4,"fragments":["a","b","c","d"],"parents":[1,2],"ancestors":[1,2],`
-    + `"outputs":[{"cell":4,"contacts":3}],`
-    + `"inputs":[{"cell":3,"contacts":1},{"cell":4,"contacts":3}],"shape":"4\n"}`,
-])
-
-// The tables of example/, where cell 1 is the ring a-b-c and cell 2 is d.
-const example = Tables {
-  fragments: "fragment\na\nb\nc\nd\n",
-  links: "a,b\na,b\nb,c\nc,a\n",
-  contacts: "pre,post\na,d\nb,d\nd,c\n",
-}
-
-const example_cells = lines([
-  `{"event":"start","cell":1,"fragments":["a","b","c"]}`,
-  `{"event":"start","cell":2,"fragments":["d"]}`,
-])
-
-// The fragments are a0, b0, a1, b1 and so on.
-fn unlinked_pairs(count: Int) -> Tables {
-  rows = List.filled_by(count, pair => "a{pair}\nb{pair}\n")
-  Tables { fragments: "fragment\n{rows.join("")}", links: "a,b\n", contacts: "pre,post\n" }
-}
-
 // Where the follower runs.
-type Surroundings =
+pub type Surroundings =
   | ordinary
   | files_for(helpers: Int)  // There are only the open files for this many helpers at once.
   | output_to_file
@@ -111,7 +60,7 @@ fn follower_in(surroundings: Surroundings) -> u8 {
 
 // Runs the scene on a machine that has the tables in brain/, and the helpers `mesh`, `echo` and
 // `false`.
-fn with_machine(
+pub fn with_machine(
   brain: Tables = ring,
   surroundings: Surroundings = :ordinary,
   mesh: concurrent fn() -> u8 = slow_mesh,
@@ -138,33 +87,6 @@ fn with_machine(
       scene()
     },
   )
-}
-
-const usual = "brain --helper mesh"
-const keeping = "{usual} --state kept"
-const one_echo = "brain --helper echo --jobs 1"
-
-fn lines(each_line: [Str]) -> Text { each_line.map(line => "{line}\n").join("") }
-
-fn events_in(stdout: Str) -> List<events.Event> {
-  stdout.lines().map(line => json.try_decode<events.Event>(line) else panic("not an event: {line}"))
-}
-
-fn shapes_in(stdout: Str) -> List<Text> {
-  events_in(stdout)
-    .filter_map(event => if event is :shape(it) { copy it.shape.trim() } else { none })
-}
-
-// The cells that helpers have been started for, in order.
-fn requests() -> Text {
-  Exec.calls.filter(call => call[0] == "mesh").map(call => copy call[1]).join(" ")
-}
-
-fn pass(time: Duration) { _ = tasks.sleep(time) }
-
-fn finish(process: HostProcess) -> Int? {
-  process.close_input()
-  process.wait_for_exit(1h)
 }
 
 test "with no edits, only the starting cells are printed" {
@@ -377,9 +299,6 @@ test "a reader that goes away stops the run and its helpers" {
   })
 }
 
-const fewer_helpers =
-  "follower: too many files are open, so fewer helpers are running than --jobs allows\n"
-
 test "a cell that finds no room keeps its place, and starts as soon as a helper has ended" {
   with_machine(ring, :files_for(1), () => {
     process =
@@ -456,179 +375,6 @@ test "a shape is all that its helper printed, unless that's more bytes than the 
       expect run.exit_code == 1 and requests() == "4 4"
     }
   })
-}
-
-// The pauses add up to times just before, at and after a cell's settling and its helper's end.
-table Pause | time: Duration {
-  no_pause  | 0s
-  moment    | 1ms
-  short     | 4999ms
-  settle    | 5s
-  helper    | 10s
-}
-
-// A flip cuts the link if it's there, and makes it otherwise. The others may do nothing or be
-// refused. A want is for the cell that `a` is in, and a guess is a request for any identifier.
-type Verb = flip | join | cut | snip | want | guess
-
-type Position = Int where 0 <= it < 6
-data Step { verb: Verb, a: Position, b: Position, then: Pause }
-type Steps = List<Step> where it.size <= 20
-
-// Applies the step to the model, and returns its line.
-fn Step.make(self, edit expected: Model, now: Duration) -> Text {
-  if @verb is :want | :guess {
-    cell: Size = if @verb is :want { expected.cell_of(@a).id } else { @a + @b }
-    expected.want(cell, now)
-    return "want {cell}\n"
-  }
-
-  flipped = if expected.has_link(@a, @b) { Verb.cut } else { Verb.join }
-  verb = if @verb is :flip { flipped } else { @verb }
-  expected.apply(verb.name, @a, @b, now)
-  "{verb.name} {names[@a]} {names[@b]}\n"
-}
-
-table Work  | time: Duration {
-  quick     | 5s
-  slow      | 10s
-  very_slow | 1m
-}
-
-// What a helper does when it's told to stop.
-type Reaction = exits | answers_anyway | carries_on
-
-data Plan {
-  work: Work,
-  is_broken: Bool = false,
-  // It prints too much once its work is done, and again when it's told to stop.
-  is_runaway: Bool = false,
-  when_stopped: Reaction = :exits,
-}
-
-type Plans = List<Plan> where it.size > 0
-
-type Note = is_alive | printed_too_much | was_told_to_stop | has_answered
-
-// The helpers follow the plans in turn, and note what happens to them.
-port Workshop {
-  begin(cell: Size, fragments: [Text]) -> (Size, Plan)
-  note(run: Size, what: Note)
-}
-
-shared type Diary {
-  opened: MonotonicTime = MonotonicTime.distant_past(),
-  plans: List<Plan> = [],
-  runs: List<Run> = [],
-}
-
-fn Diary.now(self) -> Duration { Clock.monotonic() - @opened }
-
-Diary is Workshop {
-  fn begin(edit self, cell: Size, fragments: [Text]) -> (Size, Plan) {
-    run = @runs.size
-    @runs.push(Run { cell, fragments, started: @now(), ended: @now() })
-    (run, @plans[run % @plans.size])
-  }
-
-  fn note(edit self, run: Size, what: Note) {
-    @runs[run].ended = @now()
-    match what {
-      :is_alive => {}
-      :printed_too_much => @runs[run].printed_too_much = @now()
-      :was_told_to_stop => @runs[run].told_to_stop = @now()
-      :has_answered => @runs[run].has_answered = true
-    }
-  }
-}
-
-with Workshop = Diary {}
-
-const max_shape_bytes = 100
-
-// A runaway prints this long after its work. So killing it never holds up an edit, which
-// timing.tests takes to be applied at once: the pauses between edits drift from whole seconds by 20
-// ms at most.
-const runaway_delay = 23ms
-
-fn print_too_much() {
-  io.write_stdout("x".repeat(max_shape_bytes + 1)) catch _ {}
-}
-
-fn planned_helper() -> u8 {
-  cell = Size.of(Env.args()[0].to_int() else return 1) else return 1
-  input = io.read_stdin() catch _ { return 1 }
-  fragments = input.utf8_lossy().lines().map(line => copy line)
-  (run, plan) = Workshop.begin(cell, fragments)
-  (_, signal) = sockets.until_signal([:term], 1h, () => {
-    pass(plan.work.time)
-    if plan.is_runaway and tasks.sleep(runaway_delay) is :woke {
-      Workshop.note(run, :printed_too_much)
-      print_too_much()
-      pass(1m)
-    }
-  })
-
-  if signal is not none {
-    Workshop.note(run, :was_told_to_stop)
-    if plan.is_runaway { print_too_much() }
-    match plan.when_stopped {
-      :exits => return 143
-      :answers_anyway => pass(1s)
-      // It can't see itself being killed, so it notes each second that it lives through.
-      :carries_on => for _ in 0..60 {
-        pass(1s)
-        Workshop.note(run, :is_alive)
-      }
-    }
-  }
-
-  Workshop.note(run, :is_alive)
-  Console.print("{cell}: {fragments.join(" ")}")
-  if plan.is_broken { return 1 }
-  if not plan.is_runaway { Workshop.note(run, :has_answered) }
-  0
-}
-
-// How many helpers --jobs allows, and how many there are enough open files for.
-table Room | jobs: Int | files: Int {
-  plenty   | 2         | 100
-  for_one  | 2         | 1
-  for_two  | 4         | 2
-}
-
-// Makes the edits, checks all that was printed and when each helper ran, and returns the latter.
-fn check_run(steps: [Step], plans: Plans, room: Room = :plenty) -> List<Run> {
-  Workshop.plans = plans
-  with_machine(ring, :files_for(room.files), mesh: planned_helper, () => {
-    Workshop.opened = Clock.monotonic()
-    var expected = Model.new()
-    process = start_command(
-      "{usual} --jobs {room.jobs} --settle {timing.settle}"
-        + " --attempts {timing.attempts} --retry-delay {timing.retry_delay}"
-        + " --max-shape-bytes {max_shape_bytes}"
-    )
-
-    for step in steps {
-      process.type_text(step.make(edit expected, Workshop.now()))
-      pass(step.then.time)
-    }
-
-    input_ended = Workshop.now()
-    exit_code = finish(process)
-    printed = events_in(process.stdout())
-    debts = expected.check_output(printed)
-    places = min(room.jobs, room.files)
-    History { model: expected, debts, runs: Workshop.runs, input_ended, places }.check()
-    expect exit_code == Int(printed.any(event => event is :refused(_) | :failed(_)))
-
-    // A shortage is mentioned once, and each try for room takes a helper's end.
-    expect process.stderr().lines().count(line => "{line}\n" == fewer_helpers)
-      == min(Starts.refused, 1)
-    expect Starts.refused <= Workshop.runs.size
-  })
-
-  Workshop.runs
 }
 
 test "however edits and helpers overlap, just the surviving cells are published, and on time" (
@@ -716,16 +462,6 @@ test "what a helper answers after its time is up isn't published" {
   })
 }
 
-fn saved_state() -> List<u8>? { read_file_bytes("kept/journal") }
-
-// The run exits with 2, prints no event and leaves the state as it was.
-fn expect_refusal(command: Str, input: Str, message: Str) {
-  earlier = saved_state()
-  expect run_command(command, input: input)
-    == CommandResult { exit_code: 2, stderr: "follower: {message}\n" }
-  expect saved_state() == earlier
-}
-
 test "eight runs on one state carry on from each other, or are refused" {
   echoing = "{one_echo} --state kept"
   failing = "brain --helper false --jobs 1 --attempts 1 --state kept"
@@ -797,10 +533,6 @@ test "eight runs on one state carry on from each other, or are refused" {
   })
 }
 
-fn resumed(line: Size, owed: [Size] = []) -> events.Event {
-  :resumed(events.Resumed { line, owed })
-}
-
 test "a power cut costs nothing once the follower has caught up" {
   (time, published) = each((1s, 0), (16s, 1), (26s, 2))
   made: List<Size> = [4, 5]
@@ -827,54 +559,7 @@ test "a sync that fails stops the run and its helpers" {
   })
 }
 
-// All the runs on one state, and the log that they follow.
-data Series {
-  expected: Model,
-  log: List<Text> = [],
-  subscriber: Subscriber = Subscriber {},
-  requests_seen: Size = 0,
-}
-
-fn Series.add(edit self, step: Step) -> Text {
-  line = step.make(edit @expected, 0s)
-  @log.push(line)
-  line
-}
-
-fn Series.check(edit self, process: HostProcess, was_cut_off: Bool) {
-  requested = requests().words().list().map(cell => Size(cell.to_int() else panic("a cell")))
-  printed = events_in(process.stdout())
-  @subscriber.check_run(@expected, printed, requested[@requests_seen..], was_cut_off)
-  @requests_seen = requested.size
-  if process.exit_code() is some(code) and code <= 1 {
-    expect code == Int(printed.any(event => event is :refused(_) | :failed(_)))
-  }
-}
-
-// Starts a run whose replay stalls just before the last line that has been reported.
-fn Series.start(self, command: Str) -> HostProcess {
-  process = start_command(command)
-  stall = max(@subscriber.last_line - 1, 0)
-  earlier_requests = requests()
-  process.type_text(@log[..stall].join(""))
-  pass(1m)
-  if @subscriber.last_line > 0 {
-    expect process.stdout() == "" and requests() == earlier_requests
-  }
-
-  process.type_text(@log[stall..].join(""))
-  process
-}
-
-fn Series.finish(edit self) {
-  process = @start(keeping)
-  expect finish(process) is some(0 | 1)
-  @check(process, was_cut_off: false)
-  expect @subscriber.has_everything(@expected)
-}
-
 type Trouble = nothing | sigterm | sigkill | lost_output | full_disk
-type FewSteps = List<Step> where it.size <= 4
 data Session { has_broken_helper: Bool, before: FewSteps, trouble: Trouble, after: FewSteps }
 type Sessions = List<Session> where it.size <= 4
 

@@ -1,9 +1,9 @@
 // A slow, plain version of the rules for cells, to check the follower's output against. It's
 // written from SPEC.md and NOTES.md, and shares nothing with the program but the types of its
 // events.
-import ./events { Connection, Edited, Event, Refused, Shape, Start, Wanted }
+import ../../events { Connection, Edited, Event, Refused, Shape, Start, Wanted }
 
-// The brain in main.tests.
+// The brain that brains.tests calls `ring`.
 pub const names: List<Text> = ["a", "b", "c", "d", "e", "f"]
 const starting_links: List<(Int, Int)> = [(0, 1), (1, 2), (0, 2), (3, 4)]
 const contact_rows = [(0, 3), (0, 3), (1, 4), (4, 5), (5, 2)]

@@ -1,6 +1,6 @@
 // Checks the output of several runs on one state, as someone who reads it all would. It's written
 // from the rules in NOTES.md, and knows nothing of what's saved.
-import ./events { Event }
+import ../../events { Event }
 import ./model { Model, expected_event }
 
 pub data Subscriber {
