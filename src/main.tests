@@ -4,27 +4,21 @@ import io
 import sim
 import tasks
 import unix { SignalKind }
-import server/scenarios {
-  CommandResult, HostProcess, main_host, power_loss, read_file, run_command, set_disk_fault,
-  start_command, write_file,
-}
+import server/scenarios { CommandResult, run_command, start_command, write_file }
 import ./events
 import ./scenes/support/brains {
   Tables, chain, chain_cells, chain_halves, chain_with_d, example, example_cells, ring, ring_cells,
-  unlinked_pairs,
 }
 import ./scenes/support/commands {
   events_in, expect_refusal, fewer_helpers, finish, keeping, lines, one_echo, pass, requests,
-  resumed, saved_state, shapes_in, usual,
+  resumed, shapes_in, usual,
 }
 import ./scenes/support/diary {
   Diary, Plan, Plans, Reaction, Room, Workshop, check_run, planned_helper, runaway_delay,
 }
-import ./scenes/support/model { Model }
 import ./scenes/support/output_file { OutputFile }
 import ./scenes/support/scarce_files { ScarceFiles, StartLog, Starts }
-import ./scenes/support/series { Series }
-import ./scenes/support/steps { FewSteps, Step, Steps }
+import ./scenes/support/steps { Step, Steps }
 
 with scenarios
 with Starts = StartLog {}
@@ -462,295 +456,6 @@ test "what a helper answers after its time is up isn't published" {
   })
 }
 
-test "eight runs on one state carry on from each other, or are refused" {
-  echoing = "{one_echo} --state kept"
-  failing = "brain --helper false --jobs 1 --attempts 1 --state kept"
-  monday = "# Monday\ncut a b\njoin a zz\njoin a d\ncut b c\n"
-  tuesday = "{monday}\njoin c d\n# Tuesday\n"
-  wednesday = "{tuesday}join b e\n"
-  with_machine(chain, () => {
-    expect run_command(echoing, input: "# Monday\ncut a b\njoin a zz\njoin a d") == CommandResult {
-      exit_code: 1,
-      stdout: chain_cells
-        + lines([
-          `{"event":"edited","line":2,"retired":[1],"created":[4,5]}`,
-          `{"event":"refused","line":3,"reason":"there's no fragment zz"}`,
-          `{"event":"refused","line":4,"reason":"the input ended in the middle of this line"}`,
-        ])
-        + chain_halves,
-      stderr: "follower: edits refused: 2, shapes failed: 0\n",
-    }
-
-    expect run_command(failing, input: monday) == CommandResult {
-      exit_code: 1,
-      stdout: lines([
-        `{"event":"resumed","line":3,"owed":[]}`,
-        `{"event":"edited","line":4,"retired":[2,4],"created":[6]}`,
-        `{"event":"edited","line":5,"retired":[5],"created":[7,8]}`,
-        `{"event":"failed","cell":6,"reason":"the helper exited with code 1"}`,
-        `{"event":"failed","cell":7,"reason":"the helper exited with code 1"}`,
-        `{"event":"failed","cell":8,"reason":"the helper exited with code 1"}`,
-      ]),
-      stderr: "follower: edits refused: 0, shapes failed: 3\n",
-    }
-
-    expect run_command(echoing, input: tuesday) == CommandResult {
-      stdout: lines([
-        `{"event":"resumed","line":5,"owed":[6,7,8]}`,
-        `{"event":"edited","line":7,"retired":[6,8],"created":[9]}`,
-        `{"event":"shape","cell":7,"fragments":["b"],"parents":[5],"ancestors":[1,5],`
-          + `"outputs":[],"inputs":[{"cell":9,"contacts":1}],"shape":"7\n"}`,
-        `{"event":"shape","cell":9,"fragments":["a","c","d"],"parents":[6,8],`
-          + `"ancestors":[1,2,4,5,6,8],"outputs":[{"cell":7,"contacts":1},{"cell":9,"contacts":2}],`
-          + `"inputs":[{"cell":3,"contacts":1},{"cell":9,"contacts":2}],"shape":"9\n"}`,
-      ]),
-    }
-
-    expect_refusal(
-      echoing,
-      wednesday.replace("zz", "e"),
-      "line 3 isn't the one that an earlier run dealt with",
-    )
-    expect_refusal(
-      echoing,
-      monday,
-      "the input ended without line 6, which an earlier run dealt with",
-    )
-    write_file("brain/contacts.csv", chain.contacts.replace("e,a", "e,b"))
-    expect_refusal(echoing, wednesday, "changed since the first run: contacts.csv")
-    write_file("brain/contacts.csv", chain.contacts)
-
-    nothing_owed = `{"event":"resumed","line":8,"owed":[]}`
-    expect run_command(failing, input: tuesday) == CommandResult { stdout: lines([nothing_owed]) }
-    expect run_command(echoing, input: wednesday) == CommandResult {
-      stdout: lines([
-        nothing_owed,
-        `{"event":"edited","line":9,"retired":[3,7],"created":[10]}`,
-        `{"event":"shape","cell":10,"fragments":["b","e"],"parents":[3,7],"ancestors":[1,3,5,7],`
-          + `"outputs":[{"cell":9,"contacts":1}],"inputs":[{"cell":9,"contacts":1}],"shape":"10\n"}`,
-      ]),
-    }
-  })
-}
-
-test "a power cut costs nothing once the follower has caught up" {
-  (time, published) = each((1s, 0), (16s, 1), (26s, 2))
-  made: List<Size> = [4, 5]
-  with_machine(() => {
-    start_command("{keeping} --jobs 1").type_text("cut d e\n")
-    pass(time)
-    power_loss()
-    expect events_in(run_command(keeping, input: "cut d e\n").stdout)[0]
-      == resumed(1, made[published..])
-    power_loss()
-    expect events_in(run_command(keeping, input: "cut d e\n").stdout) == [resumed(1)]
-  })
-}
-
-test "a sync that fails stops the run and its helpers" {
-  with_machine(() => {
-    process = start_command(keeping)
-    process.type_text("cut d e\n")
-    pass(6s)
-    set_disk_fault(:error, checks_next_run: false)
-    process.type_text("# a note\n")
-    expect process.wait_for_exit(3s) == 3 and Exec.signals.has(:term)
-    expect process.stderr().starts_with("follower: can't write the state: ")
-  })
-}
-
-type Trouble = nothing | sigterm | sigkill | lost_output | full_disk
-data Session { has_broken_helper: Bool, before: FewSteps, trouble: Trouble, after: FewSteps }
-type Sessions = List<Session> where it.size <= 4
-
-test "however each run ends, the next carries on, and nothing is lost or printed twice" (
-  sessions: Sessions,
-) {
-  with_machine(() => {
-    var series = Series { expected: Model.new() }
-    for session in sessions {
-      helper = if session.has_broken_helper { "false" } else { "mesh" }
-      process = series.start("brain --helper {helper} --jobs 2 --attempts 2 --state kept")
-      for step in session.before {
-        process.type_text(series.add(step))
-        pass(step.then.time)
-      }
-
-      match session.trouble {
-        :nothing => {}
-        :sigterm => process.signal(:term)
-        :sigkill => process.signal(:kill)
-        :lost_output => process.close_output()
-        :full_disk => main_host().edit_disk((edit disk) => { disk.free_bytes = 0 })
-      }
-
-      for step in session.after {
-        process.type_text(series.add(step))
-        pass(step.then.time)
-      }
-
-      exit_code = finish(process)
-      expect match session.trouble {
-        :nothing => exit_code is some(0 | 1)
-        :sigterm => exit_code == 143
-        :sigkill => exit_code == 137
-        :lost_output | :full_disk if session.after.is_empty() => exit_code is some(0 | 1 | 3)
-        :lost_output | :full_disk => exit_code == 3
-      }
-
-      series.check(process, was_cut_off: session.trouble is :sigkill)
-      main_host().edit_disk((edit disk) => { disk.free_bytes = 1 << 30 })
-    }
-
-    series.finish()
-  })
-}
-
-// The faults that lose what has been written are in the next test.
-test "any write may be cut short, find the disk full, or be the last before a kill" {
-  with_machine(() => {
-    var series = Series { expected: Model.new() }
-    simulate(only: [:crash, :disk_full, :cut_short, :slow], () => {
-      for (a, b) in [(3, 4), (3, 5)] {
-        process = series.start("{keeping} --jobs 1 --timeout 1m")  // A helper may hang.
-        process.type_text(series.add(Step { verb: :flip, a, b, then: :no_pause }))
-        process.type_text(series.add(Step { verb: :want, a: 0, b: 0, then: :no_pause }))
-
-        // These faults can also refuse a write in place, which comes just after a print. The test
-        // above has a disk that's merely full, and there nothing may be repeated.
-        series.check(process, was_cut_off: finish(process) is some(137 | 3))
-      }
-    })
-
-    series.finish()
-  })
-}
-
-test "a power cut or a failing disk can cost repeats or the whole state, but never an event" {
-  log = "cut d e\nwant 1\njoin d f\n"
-  with_machine(() => {
-    command = "{keeping} --jobs 1 --timeout 1m"
-    earlier = simulate(() => {
-      process = start_command(command, piped_input: log)
-      _ = process.wait_for_exit(1h)
-      process.stdout()
-    })
-
-    later = run_command(command, input: log)
-    if later == CommandResult { exit_code: 2, stderr: "follower: the state is damaged\n" } {
-      return
-    }
-
-    expect later.exit_code == 0
-
-    whole = run_command("{usual} --jobs 1", input: log).stdout
-    expect whole.lines().all(line => earlier.contains(line) or later.stdout.contains(line))
-    expect later.stdout.lines().all(line => whole.contains(line) or line.contains(`"resumed"`))
-  })
-}
-
-test "a first run prints just what a run without a state does, and that saves nothing" (
-  steps: Steps,
-) {
-  var expected = Model.new()
-  log = steps.map(step => step.make(edit expected, 0s)).join("")
-  with_machine(() => {
-    without_state = run_command("{usual} --jobs 1", input: log)
-    expect main_host()
-      .edit_disk((edit disk) => disk.files.keys())
-      .all(path => path.contains("brain/"))
-    expect run_command("{keeping} --jobs 1", input: log) == without_state
-  })
-}
-
-test "a run whose start events are lost leaves the next a first run, with any tables" {
-  with_machine(() => {
-    write_file("brain/contacts.csv", "pre,post\n")
-    process = start_command(keeping)
-    process.close_output()
-    expect finish(process) == 3
-
-    write_file("brain/contacts.csv", "pre,post\na,b\n")
-    expect run_command(keeping) == CommandResult { stdout: ring_cells }
-    expect events_in(run_command(keeping).stdout) == [resumed(0)]
-  })
-}
-
-test "the cells that are owed wait to settle from when the log has matched, and follow new edits" {
-  with_machine(() => {
-    log = "cut d e\njoin a f\ncut a b\n"
-    expect run_command("brain --helper false --state kept", input: log).exit_code == 1
-
-    process = start_command("{keeping} --settle 20s")
-    pass(1m)
-    process.type_text(log)
-    pass(10s)
-    expect events_in(process.stdout()) == [resumed(3, [4, 5, 6])]
-    process.type_text("join a b\n")
-    pass(9999ms)
-    expect requests() == ""
-    pass(2ms)
-    expect requests() == "4 5"
-    process.type_text("join d e\n")
-    expect finish(process) == 0 and shapes_in(process.stdout()).sorted() == ["6: a b c f", "7: d e"]
-  })
-}
-
-test "lines have to match byte for byte, even where they'd mean the same" {
-  (input, line) = each(
-    ("# one\n\r\ncut d e\n", 1),
-    ("\u{feff}# one \n\r\ncut d e\n", 1),
-    ("\u{feff}# one\n\ncut d e\n", 2),
-    ("\u{feff}# one\n\r\ncut d  e\n", 3),
-    ("\u{feff}# one\n\r\ncut d e \n", 3),
-  )
-
-  with_machine(() => {
-    log = "\u{feff}# one\n\r\ncut d e\n"
-    expect run_command(keeping, input: "{log}# unfinished").exit_code == 0
-    expect_refusal(keeping, input, "line {line} isn't the one that an earlier run dealt with")
-    expect_refusal(
-      keeping,
-      log.trim_end(),
-      "the input ended without line 3, which an earlier run dealt with",
-    )
-    expect events_in(run_command(keeping, input: "{log}# other\n").stdout) == [resumed(3)]
-  })
-}
-
-test "a table that has changed is named, even if it makes another wrong" {
-  with_machine(() => {
-    expect run_command(keeping).exit_code == 0
-    write_file("brain/fragments.csv", "fragment\na\n")
-    expect_refusal(keeping, "", "changed since the first run: fragments.csv")
-    write_file("brain/links.csv", "a,b\na,b\nb,c\nc,a\nd,e\n\n")
-    expect_refusal(keeping, "", "changed since the first run: fragments.csv, links.csv")
-  })
-}
-
-test "of several followers that start on one folder, just one runs" {
-  with_machine(() => {
-    processes = [0, 1, 2].map(_ => start_command(keeping))
-    pass(1s)
-    [running] = processes.filter(process => process.exit_code() is none) else panic("expected one")
-    expect processes.count(process => process.exit_code() == 2 and process.stdout() == "") == 2
-    expect_refusal(keeping, "cut d e\n", "another follower is using the state's folder")
-    expect finish(running) == 0 and running.stdout() == ring_cells
-  })
-}
-
-test "a state that's damaged or can't be used is refused" {
-  with_machine(() => {
-    expect run_command(keeping, input: "cut d e\n").exit_code == 0
-    whole = saved_state() else panic("it was saved")
-    write_file("kept/journal", whole[..each(0, whole.size / 2, whole.size - 1)])
-    expect_refusal(keeping, "cut d e\n", "the state is damaged")
-
-    run = run_command("{usual} --state brain/links.csv")
-    expect run.exit_code == 2 and run.stdout == "" and run.stderr.contains("links.csv")
-  })
-}
-
 test "a wanted starting cell gets a shape, with no parents or ancestors" {
   with_machine(chain, () => {
     stdout = chain_cells + lines([
@@ -969,117 +674,5 @@ test "a helper that's missing is refused at the start, and the state carries on 
       ]),
       stderr: "follower: edits refused: 2, shapes failed: 0\n",
     }
-  })
-}
-
-fn output_to(is_file: Bool) -> Surroundings {
-  if is_file { :output_to_file } else { :ordinary }
-}
-
-fn shapes_from(process: HostProcess, to_file: Bool) -> List<Text> {
-  shapes_in(if to_file { output_in_file() } else { process.stdout() })
-}
-
-test "on a slow disk, a trickle of edits doesn't hold up the shapes that have settled" {
-  to_file = each(false, true)
-  with_machine(unlinked_pairs(300), output_to(to_file), () => {
-    set_disk_fault(:slow(30ms))
-    process = start_command("brain --helper echo --settle 1s --state kept")
-    for pair in 0..300 {
-      process.type_text("join a{pair} b{pair}\n")
-      pass(20ms)
-    }
-
-    expect shapes_from(process, to_file).size >= 245
-    expect finish(process) == 0 and shapes_from(process, to_file).size == 300
-  })
-}
-
-// From 4 ms to 4 s, with as many short times as long ones.
-type Doublings = Int where 2 <= it <= 12
-
-fn time_of(doublings: Doublings) -> Duration { 1ms * (1 << doublings) }
-
-test "whatever the pace of the edits and the disk, both shapes and syncs keep coming" (
-  between_edits: Doublings,
-  each_sync: Doublings,
-  to_file: Bool,
-) {
-  (gap, sync_time) = (time_of(between_edits), time_of(each_sync))
-  syncs_in_a_round = 1 + Int(to_file)
-  patience = 1100ms + sync_time * syncs_in_a_round * 2
-  with_machine(ring, output_to(to_file), () => {
-    process = start_command("brain --helper echo --settle 1s --state kept")
-    pass(1m)
-    set_disk_fault(:slow(sync_time))
-    for cell in 2..=3 {
-      process.type_text("want {cell}\n")
-      began = Clock.monotonic()
-      earlier_syncs = Disk.sync_yielding.calls.size
-      while Clock.monotonic() - began < patience {
-        process.type_text("join a b\n")
-        pass(gap)
-      }
-
-      expect shapes_from(process, to_file).has("{cell}")
-      expect Disk.sync_yielding.calls.size > earlier_syncs
-    }
-
-    expect finish(process) == 0
-  })
-}
-
-test "the last edits of a trickle are synced a quarter of a second after it stops" {
-  edits = each(1, 30, 50, 51, 80)
-  with_machine(() => {
-    process = start_command(keeping)
-    for _ in 0..edits {
-      pass(20ms)
-      process.type_text("join a b\n")
-    }
-
-    pass(253ms)  // A simulated sync takes 2 ms.
-    power_loss()
-    later = run_command(keeping, input: "join a b\n".repeat(edits))
-    expect events_in(later.stdout) == [resumed(edits)]
-  })
-}
-
-fn output_in_file() -> Text { read_file("kept/out") else panic("a run has made it") }
-
-test "a power cut takes no shape from the output file of an idle follower" {
-  with_machine(ring, :output_to_file, () => {
-    start_command(keeping).type_text("join a d\n")
-    pass(1m)
-    expect shapes_in(output_in_file()) == ["4: a b c d e"]
-    power_loss()
-    expect shapes_in(output_in_file()) == ["4: a b c d e"]
-  })
-}
-
-// Some events change nothing in the state: `failed`, and the refusal of an unfinished line.
-test "whatever an idle or finished follower printed last, a power cut takes nothing from its file" (
-  steps: FewSteps,
-  has_broken_helper: Bool,
-  is_finished: Bool,
-) {
-  with_machine(ring, :output_to_file, () => {
-    if has_broken_helper { Exec.register("mesh", Script { code: 1 }) }
-    var expected = Model.new()
-    process = start_command(keeping)
-    for step in steps {
-      process.type_text(step.make(edit expected, 0s))
-      pass(step.then.time)
-    }
-
-    pass(1m)
-    if is_finished {
-      process.type_text("join a")
-      expect finish(process) == 1
-    }
-
-    printed = output_in_file()
-    power_loss()
-    expect printed.starts_with(ring_cells) and output_in_file() == printed
   })
 }

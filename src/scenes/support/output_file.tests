@@ -3,6 +3,7 @@
 import file_details
 import io
 import system { Stdout }
+import server/scenarios { read_file }
 
 pub fn create() {
   io.make_folders("kept")
@@ -11,6 +12,8 @@ pub fn create() {
   file_details.make_symlink("/here/kept/out", "/dev/stdout")
   io.sync("/dev")
 }
+
+pub fn contents() -> Text { read_file("kept/out") else panic("a run has made it") }
 
 pub data OutputFile {}
 
