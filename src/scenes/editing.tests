@@ -1,7 +1,7 @@
 // What joins and cuts print.
 import server/scenarios { CommandResult, run_command }
 import /src/main { with_machine }
-import ./support/brains { example, example_cells, ring_cells }
+import ./support/brains { example, example_cells, ring_cells, two_cells }
 import ./support/commands { lines, one_echo, usual }
 
 with scenarios
@@ -43,6 +43,48 @@ test "a refused edit is reported, and the next is still applied" {
       exit_code: 1,
       stdout,
       stderr: "follower: edits refused: 2, shapes failed: 0\n",
+    }
+  })
+}
+
+test "each kind of bad edit is refused with its own reason" {
+  with_machine(two_cells, () => {
+    stdout = example_cells + lines([
+      `{"event":"refused","line":1,"reason":"there's no link between those fragments"}`,
+      `{"event":"refused","line":2,"reason":"fragment d can't be linked to itself"}`,
+      `{"event":"refused","line":3,"reason":"expected join or cut, and then two fragments"}`,
+      `{"event":"refused","line":4,"reason":"expected join or cut, and then two fragments"}`,
+      `{"event":"refused","line":5,"reason":"expected join or cut, and then two fragments"}`,
+      `{"event":"edited","line":6,"retired":[1,2],"created":[3]}`,
+      `{"event":"shape","cell":3,"fragments":["a","b","c","d"],"parents":[1,2],"ancestors":[1,2],`
+        + `"outputs":[{"cell":3,"contacts":3}],"inputs":[{"cell":3,"contacts":3}],"shape":"3\n"}`,
+    ])
+
+    input = "cut a c\njoin d d\nmerge a d\njoin a\njoin a d c\njoin a d\n"
+    expect run_command(one_echo, input: input) == CommandResult {
+      exit_code: 1,
+      stdout,
+      stderr: "follower: edits refused: 5, shapes failed: 0\n",
+    }
+  })
+}
+
+test "a link that's made twice takes one cut, whose first fragment gets the lower identifier" {
+  with_machine(two_cells, () => {
+    stdout = example_cells + lines([
+      `{"event":"edited","line":1,"retired":[],"created":[]}`,
+      `{"event":"edited","line":2,"retired":[1],"created":[3,4]}`,
+      `{"event":"refused","line":3,"reason":"there's no link between those fragments"}`,
+      `{"event":"shape","cell":3,"fragments":["b","c"],"parents":[1],"ancestors":[1],`
+        + `"outputs":[{"cell":2,"contacts":1}],"inputs":[{"cell":4,"contacts":1}],"shape":"3\n"}`,
+      `{"event":"shape","cell":4,"fragments":["a"],"parents":[1],"ancestors":[1],`
+        + `"outputs":[{"cell":3,"contacts":1}],"inputs":[{"cell":2,"contacts":1}],"shape":"4\n"}`,
+    ])
+
+    expect run_command(one_echo, input: "join b a\ncut b a\ncut a b\n") == CommandResult {
+      exit_code: 1,
+      stdout,
+      stderr: "follower: edits refused: 1, shapes failed: 0\n",
     }
   })
 }

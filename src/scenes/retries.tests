@@ -1,8 +1,8 @@
 // Helpers that fail or run out of time.
 import exec { Script }
-import server/scenarios { run_command, start_command }
+import server/scenarios { CommandResult, run_command, start_command }
 import /src/main { with_machine }
-import ./support/brains { ring_cells }
+import ./support/brains { example_cells, ring_cells, two_cells }
 import ./support/commands { finish, lines, pass, requests, shapes_in, usual }
 import ./support/diary { Diary, Plan, Workshop, planned_helper }
 
@@ -64,5 +64,25 @@ test "what a helper answers after its time is up isn't published" {
           `{"event":"edited","line":1,"retired":[1,2],"created":[4]}`,
           `{"event":"failed","cell":4,"reason":"the helper took too long"}`,
         ])
+  })
+}
+
+test "a helper that prints nothing, or always runs out of time, is reported once" {
+  (helper, reason) = each(
+    ("true --attempts 1", "printed nothing"),
+    ("sleep --timeout 200ms --attempts 2 --retry-delay 0s", "took too long"),
+  )
+
+  with_machine(two_cells, () => {
+    Exec.register("true", Script {})
+    Exec.register("sleep", Script { steps: [:sleep(3s)] })
+    expect run_command("brain --helper {helper}", input: "join c d\n") == CommandResult {
+      exit_code: 1,
+      stdout: example_cells + lines([
+        `{"event":"edited","line":1,"retired":[1,2],"created":[3]}`,
+        `{"event":"failed","cell":3,"reason":"the helper ` + reason + `"}`,
+      ]),
+      stderr: "follower: edits refused: 0, shapes failed: 1\n",
+    }
   })
 }

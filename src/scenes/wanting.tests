@@ -2,7 +2,7 @@
 import server/scenarios { CommandResult, run_command, start_command }
 import /src/events
 import /src/main { with_machine }
-import ./support/brains { chain, chain_cells, chain_halves, chain_with_d }
+import ./support/brains { Tables, chain, chain_cells, chain_halves, chain_with_d }
 import ./support/commands {
   events_in, finish, keeping, lines, one_echo, pass, requests, resumed, usual,
 }
@@ -84,6 +84,31 @@ test "a cell that failed has all its attempts when it's wanted, and none more wh
   )
 
   expect runs.map(run => (run.cell, run.started)) == [(4, 5s), (4, 13s), (4, 25s), (4, 33s)]
+}
+
+test "a fragment may be named like a request or a cell, or need escaping" {
+  brain = Tables {
+    fragments: "fragment\nwant\n2\né\\x\n",
+    links: "a,b\n",
+    contacts: "pre,post\nwant,é\\x\n2,want\n",
+  }
+
+  with_machine(brain, () => {
+    stdout = lines([
+      `{"event":"start","cell":1,"fragments":["want"]}`,
+      `{"event":"start","cell":2,"fragments":["2"]}`,
+      `{"event":"start","cell":3,"fragments":["é\\x"]}`,
+      `{"event":"edited","line":1,"retired":[1,3],"created":[4]}`,
+      `{"event":"wanted","line":2,"cell":2}`,
+      `{"event":"shape","cell":2,"fragments":["2"],"parents":[],"ancestors":[],`
+        + `"outputs":[{"cell":4,"contacts":1}],"inputs":[],"shape":"2\n"}`,
+      `{"event":"shape","cell":4,"fragments":["want","é\\x"],"parents":[1,3],"ancestors":[1,3],`
+        + `"outputs":[{"cell":4,"contacts":1}],`
+        + `"inputs":[{"cell":2,"contacts":1},{"cell":4,"contacts":1}],"shape":"4\n"}`,
+    ])
+
+    expect run_command(one_echo, input: "join want é\\x\nwant 2\n") == CommandResult { stdout }
+  })
 }
 
 test "a request that can't be met is refused" {

@@ -45,6 +45,13 @@ pub const chain_with_d = lines([
     + `"inputs":[{"cell":3,"contacts":1},{"cell":4,"contacts":3}],"shape":"4\n"}`,
 ])
 
+// Cell 1 is the chain a-b-c, and cell 2 is d.
+pub const two_cells = Tables {
+  fragments: "fragment\na\nb\nc\nd\n",
+  links: "a,b\na,b\nb,c\n",
+  contacts: "pre,post\na,b\nc,d\nd,a\n",
+}
+
 // The tables of example/, where cell 1 is the ring a-b-c and cell 2 is d.
 pub const example = Tables {
   fragments: "fragment\na\nb\nc\nd\n",
@@ -52,6 +59,7 @@ pub const example = Tables {
   contacts: "pre,post\na,d\nb,d\nd,c\n",
 }
 
+// `two_cells` starts with these too.
 pub const example_cells = lines([
   `{"event":"start","cell":1,"fragments":["a","b","c"]}`,
   `{"event":"start","cell":2,"fragments":["d"]}`,
