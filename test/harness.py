@@ -36,6 +36,16 @@ def start(arguments, under="", **how):
     return subprocess.Popen(command, **how)
 
 
+def run(arguments, edits, stdout=PIPE, **how):
+    """Gives the program all its input at once, and waits for it to end."""
+    process = start(arguments, stdin=PIPE, stdout=stdout, stderr=PIPE, text=True, **how)
+    try:
+        output, errors = process.communicate(edits, timeout=120)
+    finally:
+        process.kill()
+    return subprocess.CompletedProcess(arguments, process.returncode, output, errors)
+
+
 @contextlib.contextmanager
 def follower(options="", stdout=PIPE, **how):
     """Yields a run of ./helper with no wait to settle, whose input stays open for `send`."""

@@ -1,24 +1,18 @@
 #!/usr/bin/env python3
 """Runs the built program on a large brain, and checks its output against a plain recount."""
-import collections, json, os, random, subprocess
+import collections, random
+from subprocess import PIPE
+from harness import events_in, start, write, write_helper, write_tables
 
 FRAGMENTS, CONTACTS, TRUNK = 300_000, 500_000, 100_000
 rng = random.Random(1)
-
-
-def write(name, header, rows):
-    with open(name, "w") as file:
-        file.write(header + "".join(f"{row}\n" for row in rows))
-
 
 # The first cell is a chain whose fragment 0 is also a hub with as many twigs, which is the worst
 # shape for a search. The rest are chains of 100.
 links = {(i - 1, i) for i in range(1, TRUNK)} | {(0, i) for i in range(TRUNK, 2 * TRUNK)}
 links |= {(i - 1, i) for i in range(2 * TRUNK, FRAGMENTS) if i % 100}
 contacts = [(rng.randrange(FRAGMENTS), rng.randrange(FRAGMENTS)) for _ in range(CONTACTS)]
-write("fragments.csv", "fragment\n", range(FRAGMENTS))
-write("links.csv", "a,b\n", (f"{a},{b}" for a, b in sorted(links)))
-write("contacts.csv", "pre,post\n", (f"{a},{b}" for a, b in contacts))
+write_tables(range(FRAGMENTS), sorted(links), contacts)
 
 # Every other starting cell is wanted, and the edits then retire some of those.
 edits = [f"want {cell}" for cell in range(1, (FRAGMENTS - 2 * TRUNK) // 100 + 2, 2)]
@@ -31,17 +25,17 @@ for _ in range(300):
     links ^= {link}
 edits.append(f"cut {TRUNK // 2 - 1} {TRUNK // 2}")
 links.remove((TRUNK // 2 - 1, TRUNK // 2))
-write("edits", "", edits)
+write("edits", "".join(f"{edit}\n" for edit in edits))
 
 # This helper writes while it reads, and far more than a pipe holds.
-write("helper", "#!/bin/sh\n", ["cat"])
-os.chmod("helper", 0o755)
+write_helper("cat")
 with open("edits") as file:
-    command = [os.environ["PROGRAM"], ".", "--helper", "./helper"]
-    output = subprocess.run(command, stdin=file, stdout=subprocess.PIPE, check=True).stdout
+    process = start(". --helper ./helper", stdin=file, stdout=PIPE)
+output, _ = process.communicate()
+assert process.returncode == 0
 
 current, shapes = {}, []
-for event in map(json.loads, output.splitlines()):
+for event in events_in(output):
     if event["event"] == "edited":
         for cell in event["retired"]:
             del current[cell]

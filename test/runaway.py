@@ -1,13 +1,9 @@
 #!/usr/bin/env python3
 """Runs the built program with helpers that print too much, and watches its memory."""
-import json, os, subprocess, time
+import time
+from harness import events_in, read, start, write, write_helper, write_tables
 
 MIB = 1 << 20
-
-
-def write(name, text):
-    with open(name, "w") as file:
-        file.write(text)
 
 
 def peak_memory(process):
@@ -20,8 +16,7 @@ def follow(arguments, edits, max_memory=1024 * MIB):
     write("edits", edits)
     deadline = time.monotonic() + 60
     with open("edits") as stdin, open("out", "w") as stdout, open("err", "w") as stderr:
-        command = [os.environ["PROGRAM"], ".", *arguments.split()]
-        process = subprocess.Popen(command, stdin=stdin, stdout=stdout, stderr=stderr)
+        process = start(f". {arguments}", stdin=stdin, stdout=stdout, stderr=stderr)
     try:
         while process.poll() is None:
             assert peak_memory(process) <= max_memory, f"it took over {max_memory // MIB} MiB"
@@ -29,24 +24,20 @@ def follow(arguments, edits, max_memory=1024 * MIB):
             time.sleep(0.01)
     finally:
         process.kill()
-    with open("out") as file:
-        return process.returncode, file.read()
+    return process.returncode, read("out")
 
 
 def check_others_survive(runaway, options="", **limits):
     """Cell 7's helper runs `runaway`, while those of cells 8 and 9 do their work."""
-    write("helper", f"#!/bin/sh\nif [ $1 = 7 ]; then\n{runaway}\nelse\nsleep 3; cat\nfi\n")
-    os.chmod("helper", 0o755)
+    write_helper(f"if [ $1 = 7 ]; then\n{runaway}\nelse\nsleep 3; cat\nfi")
     code, output = follow(f"--helper ./helper {options}", "join a b\njoin c d\njoin e f\n", **limits)
-    events = [event for event in map(json.loads, output.splitlines()) if event.get("cell", 0) >= 7]
+    events = [event for event in events_in(output) if event.get("cell", 0) >= 7]
     outcomes = sorted((event["cell"], event.get("shape") or event["reason"]) for event in events)
     assert outcomes == [(7, "the helper printed too much"), (8, "c\nd\n"), (9, "e\nf\n")], outcomes
     assert code == 1, code
 
 
-write("fragments.csv", "fragment\na\nb\nc\nd\ne\nf\n")
-write("links.csv", "a,b\n")
-write("contacts.csv", "pre,post\n")
+write_tables("abcdef")
 
 print("a helper that prints without end fails, and the other cells get their shapes")
 check_others_survive("yes", "--retry-delay 0s")
@@ -72,19 +63,17 @@ check_others_survive(
 
 print("by default, a shape may have 268435456 bytes and no more")
 for size, ending in [(268435456, f'"shape":"{"a" * 268435456}"}}\n'), (268435457, 'too much"}\n')]:
-    write("helper", f"#!/bin/sh\nhead -c {size} /dev/zero | tr '\\0' a\n")
+    write_helper(f"head -c {size} /dev/zero | tr '\\0' a")
     code, output = follow("--helper ./helper --attempts 1", "join a b\n")
     assert code == size - 268435456 and output.endswith(ending), (code, output[-100:])
 
 print("a shape's JSON is only held once, however much escaping it needs")
-write("helper", f"#!/bin/sh\nhead -c {32 * MIB} /dev/zero\n")
+write_helper(f"head -c {32 * MIB} /dev/zero")
 code, output = follow("--helper ./helper", "join a b\n", max_memory=32 * MIB * 9)
 assert code == 0 and output.endswith('"shape":"' + "\\u0000" * 32 * MIB + '"}\n')
 
 print("the limit holds for `yes`, `seq` and `false`, as they come")
-write("fragments.csv", "fragment\na\nb\nc\nd\n")
-write("links.csv", "a,b\na,b\nb,c\n")
-write("contacts.csv", "pre,post\na,b\nc,d\nd,a\n")
+write_tables("abcd", links=["ab", "bc"], contacts=["ab", "cd", "da"])
 START = (
     '{"event":"start","cell":1,"fragments":["a","b","c"]}\n'
     '{"event":"start","cell":2,"fragments":["d"]}\n'
