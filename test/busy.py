@@ -3,7 +3,7 @@
 time there."""
 import io, os, signal, tempfile, time
 from subprocess import PIPE
-from harness import cut_and_join, follower, in_background, read, send, start_flood
+from harness import cut_and_join, follower, in_background, is_gone, read, send, start_flood
 from harness import wait_until, write, write_chains, write_helper
 
 CHAIN = 200_000
@@ -45,7 +45,7 @@ def check_duties(lines):
         wait_until("the first edit is reported", lambda: "reported" in os.listdir(notes))
         write(f"{notes}/go", "")
         wait_until("a large shape is read", lambda: "answered" in os.listdir(notes))
-        wait_until("a retired helper is killed", lambda: not os.path.exists(f"/proc/{stubborn}"))
+        wait_until("a retired helper is killed", lambda: is_gone(stubborn))
 
         run.terminate()
         assert run.wait(10) == -signal.SIGTERM and run.stderr.read() == b""

@@ -2,6 +2,9 @@
 import contextlib, json, os, shlex, subprocess, threading, time
 from subprocess import PIPE
 
+# A helper's command to put its process's number in the file `pid`, which is never seen half written.
+NOTE_PID = "echo $$ > pid.new && mv pid.new pid"
+
 
 def write(name, text):
     with open(name, "w") as file:
@@ -38,12 +41,14 @@ def start(arguments, under="", **how):
 
 def run(arguments, edits, stdout=PIPE, **how):
     """Gives the program all its input at once, and waits for it to end."""
-    process = start(arguments, stdin=PIPE, stdout=stdout, stderr=PIPE, text=True, **how)
+    # Helpers share standard error, so reading it from a pipe would also wait for any that were left.
+    with open("errors", "w") as errors:
+        process = start(arguments, stdin=PIPE, stdout=stdout, stderr=errors, text=True, **how)
     try:
-        output, errors = process.communicate(edits, timeout=120)
+        output, _ = process.communicate(edits, timeout=120)
     finally:
         process.kill()
-    return subprocess.CompletedProcess(arguments, process.returncode, output, errors)
+    return subprocess.CompletedProcess(arguments, process.returncode, output, read("errors"))
 
 
 @contextlib.contextmanager
@@ -66,6 +71,11 @@ def events_in(output):
     return [json.loads(line) for line in output.splitlines()]
 
 
+def shapes_in(output):
+    """Returns each cell that was published and its shape, in order of their identifiers."""
+    return sorted((each["cell"], each["shape"]) for each in events_in(output) if each["event"] == "shape")
+
+
 def wait_until(what, has_happened, patience=10):
     """By default, it's for what should take 2 s at most."""
     deadline = time.monotonic() + patience
@@ -76,6 +86,10 @@ def wait_until(what, has_happened, patience=10):
 
 def wait_for_file(name, patience=10):
     wait_until(f"there's a file {name}", lambda: os.path.exists(name), patience)
+
+
+def is_gone(pid):
+    return not os.path.exists(f"/proc/{int(pid)}")
 
 
 def in_background(work):

@@ -2,7 +2,7 @@
 """Checks --state with real kills, pipes and limits, and at a size that a simulation can't reach."""
 import contextlib, itertools, os, random, resource, shutil, signal, time
 from subprocess import DEVNULL, PIPE
-from harness import events_in, read, start, write, write_helper, write_tables
+from harness import NOTE_PID, events_in, read, start, write, write_helper, write_tables
 
 rng = random.Random(1)
 
@@ -112,7 +112,7 @@ assert run_on_log(stderr=DEVNULL) == (2, [])
 
 print("a follower holds its folder, but a helper that outlives it doesn't")
 begin("join 0 1\n")
-write_helper("echo $$ > pid.new && mv pid.new pid; exec sleep 20", "lasting")
+write_helper(f"{NOTE_PID}; exec sleep 20", "lasting")
 with start_on_log("./lasting", stdout=DEVNULL) as process:
     while not os.path.exists("pid"):
         assert process.poll() is None
