@@ -6,19 +6,15 @@ from harness import read, run, shapes_in, write, write_helper, write_tables
 
 def check_is_refused(helper, state, **how):
     """The run has to end before anything is done."""
-    arguments = shlex.join([".", "--helper", helper, "--state", state])
+    arguments = shlex.join([".", "--helper", helper, *(["--state", state] if state else [])])
     for log in ["\n", "join a b\n"]:
         result = run(arguments, log, **how)
         assert (result.returncode, result.stdout) == (2, ""), result
         assert f"can't run {helper}:" in result.stderr, result
-        assert not os.path.exists(f"{state}/journal"), result
+        assert state is None or not os.path.exists(f"{state}/journal"), result
 
 
 write_tables("abc")
-
-print("a helper that's missing stops the run")
-result = run(". --helper ./missing", "join a b\n")
-assert result.returncode == 2 and "can't run ./missing" in result.stderr, result
 
 print("a helper that can't be run is refused at the start, however it's named")
 here = os.getcwd()
@@ -36,6 +32,7 @@ for helper in [
 ]:
     check_is_refused(f"./{helper}", "state")
     check_is_refused(f"{here}/{helper}", "link_to_state")
+check_is_refused("./missing", state=None)
 check_is_refused("state/mesh", "state")
 check_is_refused("./usable", ".")
 check_is_refused("", "state")

@@ -6,14 +6,6 @@ import ./support/commands { expect_refusal, lines, one_echo, pass, usual }
 
 with scenarios
 
-test "a helper that's missing stops the run" {
-  with_machine(() => {
-    Exec.only_scripts = true
-    run = run_command(usual, input: "cut d e\n")
-    expect run.exit_code == 2 and run.stderr == "follower: can't run mesh: no such file or folder\n"
-  })
-}
-
 fn expect_missing(helper: Str, options: Str, input: Str) {
   Exec.only_scripts = true
   message = "can't run {helper}: no such file or folder"
@@ -24,6 +16,7 @@ fn expect_missing(helper: Str, options: Str, input: Str) {
 test "a helper that's missing is refused at the start, and the state carries on without that run" {
   with_machine(example, () => {
     expect_missing("./no-such-helper", "", "")
+    expect_missing("mesh", "", "join a d\n")
 
     command = "{one_echo} --state kept"
     log = "cut a b\ncut c a\n"
