@@ -36,9 +36,9 @@ pub type Stop =
 pub data Problems { refused_edits: Int = 0, failed_shapes: Int = 0 }
 
 type Follower {
-  state: Tracker,
+  tracker: Tracker,
   pool: Helpers,
-  kept: Progress,
+  state: Progress,
   stdout: Output,
   next_sync: SyncTimer = SyncTimer {},
   input: streams.LineReader,
@@ -50,9 +50,9 @@ type Follower {
 
 // Follows the edits on standard input, until it has ended and no cell is owed a shape.
 pub fn run(
-  take state: Tracker,
+  take tracker: Tracker,
   options: helpers.Options,
-  take kept: Progress,
+  take state: Progress,
   take stdout: Output,
   take history: History?,
 ) -> Problems {
@@ -74,9 +74,9 @@ pub fn run(
   claim never uses system.Stdout except [Output.write]
 
   var follower = Follower {
-    state,
+    tracker,
     pool: Helpers.new(options),
-    kept,
+    state,
     stdout,
     input: streams.LineReader.new(system.no_limit),
   }
@@ -86,7 +86,7 @@ pub fn run(
     if tasks.is_canceled() { fail Stop.canceled }
     fail match e {
       Stop(stop) => stop
-      io.Error(unsaved) => Stop.cannot_save(unsaved)
+      io.Error(error) => Stop.cannot_save(error)
     }
   }
 
@@ -95,7 +95,7 @@ pub fn run(
 
 fn Follower.follow(edit self, take history: History?) {
   // A run only ends well once the input has, and no cell is still owed a shape.
-  claim if succeeds { @has_input_ended and @state.schedule.jobs.is_empty() }
+  claim if succeeds { @has_input_ended and @tracker.schedule.jobs.is_empty() }
 
   // Cells only stop waiting to settle when there can be no more edits.
   claim before Tracker.end_edits(_, _) { last Follower.wait returned :closed }
@@ -110,7 +110,7 @@ fn Follower.follow(edit self, take history: History?) {
   }
 
   while not (@has_input_ended
-      and @state.schedule.jobs.is_empty()
+      and @tracker.schedule.jobs.is_empty()
       and @pool.is_idle()
       and @is_synced()) {
     if tasks.is_canceled() { fail Stop.canceled }
@@ -122,7 +122,7 @@ fn Follower.follow(edit self, take history: History?) {
       :closed => {
         @has_input_ended = true
         @apply_input([])
-        @state.end_edits(Clock.monotonic())
+        @tracker.end_edits(Clock.monotonic())
         @next_sync.note_end_of_edits(Clock.monotonic())
       }
       :failed(reason) => fail Stop.input_failed(reason)
@@ -153,7 +153,7 @@ fn Follower.resume(edit self, take history: History) {
   }
 
   @problems = Problems {}  // An earlier run has reported those.
-  owed = @state.resume(history.published, Clock.monotonic())
+  owed = @tracker.resume(history.published, Clock.monotonic())
   @print(Event.resumed(Resumed { line: history.reported_line, owed }).line())
 
   // Any lines that are left were being reported when the last run ended.
@@ -199,7 +199,7 @@ fn read_input(has_ended: Bool) -> Stdin.read {
 }
 
 // The output can be behind by itself, since an event such as `failed` doesn't change the state.
-fn Follower.is_synced(self) -> Bool { @stdout.is_synced and @kept.is_synced() }
+fn Follower.is_synced(self) -> Bool { @stdout.is_synced and @state.is_synced() }
 
 fn Follower.time_until_sync(self) -> Duration {
   @next_sync.time_left(@is_synced(), Clock.monotonic())
@@ -208,7 +208,7 @@ fn Follower.time_until_sync(self) -> Duration {
 fn Follower.time_until_work(self) -> Duration {
   if @pool.has_answer() { return 0s }
   if not @pool.has_room() { return forever }
-  due = @state.schedule.next_due() else return forever
+  due = @tracker.schedule.next_due() else return forever
   max(due - Clock.monotonic(), 0s)
 }
 
@@ -217,13 +217,13 @@ fn Follower.work_on_shapes(edit self) {
   claim before Helpers.start(_, cell, fragments) {
     last Tracker.start_next returned some(chosen)
       and chosen == cell
-      and (old @state.brain).names_cell(fragments, cell)
+      and (old @tracker.brain).names_cell(fragments, cell)
   }
 
   // A cell that finds no room loses no attempt and keeps its place. No other cell is put back.
   claim if Helpers.start returned false {
     every cell: CellId {
-      @state.schedule.jobs.get(cell) == (old @state.schedule.jobs).get(cell)
+      @tracker.schedule.jobs.get(cell) == (old @tracker.schedule.jobs).get(cell)
     }
   }
 
@@ -234,9 +234,9 @@ fn Follower.work_on_shapes(edit self) {
 
   if @pool.take_answer() is some((cell, answer)) {
     @handle_answer(cell, answer)
-  } else if @pool.has_room() and @state.start_next(Clock.monotonic()) is some(cell) {
-    if not @pool.start(cell, @state.brain.fragment_names(cell)) {
-      @state.put_back(cell)
+  } else if @pool.has_room() and @tracker.start_next(Clock.monotonic()) is some(cell) {
+    if not @pool.start(cell, @tracker.brain.fragment_names(cell)) {
+      @tracker.put_back(cell)
       @report_shortage()
     }
   }
@@ -253,7 +253,7 @@ fn Follower.handle_answer(edit self, cell: CellId, take answer: Answer) {
   // no room for it.
   claim Tracker.apply never called
   claim after Tracker.accept(_, _, _) returned some(shape) {
-    Follower.print(lines: Event.shape(shape).line()) called or Progress.prepare_shape failed _
+    Follower.print(text: Event.shape(shape).line()) called or Progress.prepare_shape failed _
   }
 
   // It's noted as published once all of it has been printed, and never sooner.
@@ -277,12 +277,12 @@ fn Follower.handle_answer(edit self, cell: CellId, take answer: Answer) {
   claim before Tracker.record_failure(_, answered, _) { answered == cell }
 
   match take answer {
-    :shape(text) => if @state.accept(cell, text) is some(shape) {
-      @kept.prepare_shape(cell)
+    :shape(text) => if @tracker.accept(cell, text) is some(shape) {
+      @state.prepare_shape(cell)
       @print(Event.shape(shape).line())
-      @kept.confirm()
+      @state.confirm()
     }
-    :failed(reason) => if @state.record_failure(cell, Clock.monotonic()) {
+    :failed(reason) => if @tracker.record_failure(cell, Clock.monotonic()) {
       @problems.failed_shapes += 1
       @print(Event.failed(Failed { cell, reason }).line())
     }
@@ -291,10 +291,10 @@ fn Follower.handle_answer(edit self, cell: CellId, take answer: Answer) {
 }
 
 // Helpers are served while this waits, or a slow reader would make them run out of time.
-fn Follower.print(edit self, lines: Str) {
+fn Follower.print(edit self, text: Str) {
   tasks.cancel_when_with(
     edit @pool,
-    () => @stdout.write(lines),
+    () => @stdout.write(text),
     (edit pool) => pool.serve(),
   ) catch e {
     fail Stop.output_lost(e)
@@ -311,50 +311,50 @@ fn Follower.sync(edit self) {
     fail Stop.output_lost(e)
   }
 
-  tasks.cancel_when_with(edit @pool, () => @kept.sync(), (edit pool) => pool.serve())
+  tasks.cancel_when_with(edit @pool, () => @state.sync(), (edit pool) => pool.serve())
   @next_sync.note_sync()
 }
 
 fn Follower.print_starting_cells(edit self) {
-  @kept.prepare_start()
-  var lines = ""
-  for cell in 1..=@state.brain.cells.last_id() {
-    lines.add(Event.start(Start { cell, fragments: @state.brain.fragment_names(cell) }).line())
-    if lines.size >= chunk_bytes { @print(replace(edit lines, "")) }
+  @state.prepare_start()
+  var text = ""
+  for cell in 1..=@tracker.brain.cells.last_id() {
+    text.add(Event.start(Start { cell, fragments: @tracker.brain.fragment_names(cell) }).line())
+    if text.size >= chunk_bytes { @print(replace(edit text, "")) }
   }
 
-  @print(lines)
-  @kept.confirm()
+  @print(text)
+  @state.confirm()
 }
 
 fn Follower.apply_input(edit self, take chunk: List<u8>) {
   claim never uses Follower.print except [Follower.report_edits]
 
-  var lines = "", turn_began = Clock.monotonic() - @time_since_break
+  var text = "", turn_began = Clock.monotonic() - @time_since_break
   while @next_line(edit chunk) {
-    @kept.add_line(@input.number, @input.line_with_ending())
-    if @apply_line() is some(event) { lines.add(event.line()) }
+    @state.add_line(@input.number, @input.line_with_ending())
+    if @apply_line() is some(event) { text.add(event.line()) }
     @time_since_break = Clock.monotonic() - turn_began
     if @time_since_break >= turn_time {
-      @report_edits(replace(edit lines, ""))
+      @report_edits(replace(edit text, ""))
       @take_break()
       turn_began = Clock.monotonic()
     }
   }
 
-  @report_edits(lines)
+  @report_edits(text)
 }
 
-// `lines` has the events of all the input that hasn't been reported yet.
-fn Follower.report_edits(edit self, lines: Str) {
+// `text` has the events of all the input that hasn't been reported yet.
+fn Follower.report_edits(edit self, text: Str) {
   // The input is saved before its events are printed, and counts as reported once they have been.
   claim before Follower.print(_, _) { Progress.prepare_lines returned _ }
   claim before Progress.confirm(_) { Follower.print returned _ }
   claim after Follower.print(_, _) returned _ { Progress.confirm called }
 
-  @kept.prepare_lines()
-  @print(lines)
-  @kept.confirm()
+  @state.prepare_lines()
+  @print(text)
+  @state.confirm()
 }
 
 // Serves the helpers and heeds a signal. Their answers still wait for the rest of the edits.
@@ -392,7 +392,7 @@ fn Follower.apply_line(edit self) -> Event? {
   claim after edits.parse(_, _) returned some(:want(parsed)) { Tracker.want(cell: parsed) called }
   claim Tracker.want.calls.size <= 1
   claim (result is some(:wanted(_))) == (Tracker.want returned _)
-  claim if result is not some(:edited(_)) { identical(@state.brain, old @state.brain) }
+  claim if result is not some(:edited(_)) { identical(@tracker.brain, old @tracker.brain) }
 
   // What's reported is what was done.
   claim if result is some(:edited(edited)) {
@@ -400,21 +400,21 @@ fn Follower.apply_line(edit self) -> Event? {
       and edited.retired == change.retired
       and edited.created == change.created
   } else if result is some(:wanted(wanted)) {
-    Tracker.want(cell: wanted.cell) returned _ and @state.is_owed(wanted.cell)
+    Tracker.want(cell: wanted.cell) returned _ and @tracker.is_owed(wanted.cell)
   } else {
-    identical(@state, old @state)
+    identical(@tracker, old @tracker)
   }
 
   line = @input.number
   {
-    match try edits.parse(@input.line_with_ending(), @state.brain) {
+    match try edits.parse(@input.line_with_ending(), @tracker.brain) {
       :make(next) => {
-        change = @state.apply(next, Clock.monotonic())
+        change = @tracker.apply(next, Clock.monotonic())
         for cell in change.retired { @pool.cancel(cell) }
         Event.edited(Edited { line, retired: change.retired, created: change.created })
       }
       :want(cell) => {
-        @state.want(cell, Clock.monotonic())
+        @tracker.want(cell, Clock.monotonic())
         Event.wanted(Wanted { line, cell })
       }
     }

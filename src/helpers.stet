@@ -33,7 +33,7 @@ pub spec fn Answer.fits(self, max_bytes: Int) -> Bool {
 }
 
 // What a helper has printed so far. Part of a shape is of no use, so it's all kept or none is.
-type Output = whole(List<u8>) | too_much
+type Printed = whole(List<u8>) | too_much
 
 data Input { bytes: List<u8>, sent: Size = 0 }
 
@@ -42,7 +42,7 @@ pub type Helpers {
   processes: Children<CellId>,
   inputs: Map<CellId, Input> = Map(),  // Each is here until all of it has been sent.
   // What each process has printed so far. One that's being stopped is here until it has exited.
-  outputs: Map<CellId, Output> = Map(),
+  outputs: Map<CellId, Printed> = Map(),
   answers: Deque<(CellId, Answer)> = Deque(),
   // The last start found too many files open, and no helper has ended since.
   is_short_of_files: Bool = false,
@@ -203,7 +203,7 @@ fn Helpers.serve_for(edit self, time: Duration) {
   })
 }
 
-fn answer_of(ending: exec.RunResult, take printed: Output) -> Answer {
+fn answer_of(ending: exec.RunResult, take printed: Printed) -> Answer {
   // What a helper printed before it failed may be part of a shape.
   claim if result is :shape(_) { ending.status == :exited(0) and ending.complete }
   claim if result is :shape(text) { old printed is :whole(bytes) and text.bytes == bytes }

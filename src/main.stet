@@ -26,13 +26,13 @@ data Options {
 
   max_shape_bytes: AtLeastOne = 268_435_456,  // how many bytes a helper may print
 
-  state: cli.File?,  // where to keep what has been done, so that a later run can carry on
+  state_folder: cli.File?,  // where to keep what has been done, so that a later run can carry on
 }
 
 Options is cli.Cli {
   folder as "FOLDER"
   helper as "--helper PROGRAM"
-  state as "--state FOLDER"
+  state_folder as "--state FOLDER"
 }
 
 type AtLeastOne = Int where it >= 1
@@ -48,26 +48,26 @@ fn report_helper(options: Options, reason: Str) -> u8 {
 }
 
 // The history is none for a first run.
-data Loaded { brain: Brain, kept: Progress, stdout: Output, history: progress.History? }
+data Loaded { brain: Brain, state: Progress, stdout: Output, history: progress.History? }
 
 fn load(options: Options) -> Loaded {
   files = tables.read_files(options.folder.path())
 
   // This comes before the parsing, or a change to one table could be blamed on another.
-  (kept, history) = if options.state is some(folder) {
+  (state, history) = if options.state_folder is some(folder) {
     progress.open(folder.path(), files.fingerprints())
   } else {
-    (Progress.unsaved(), none)
+    (Progress.never_saved(), none)
   }
 
   brain = tables.parse(files.fragments, files.links, files.contacts)
-  stdout = if options.state is none { Output.never_synced() } else { Output.open() }
-  Loaded { brain, kept, stdout, history }
+  stdout = if options.state_folder is none { Output.never_synced() } else { Output.open() }
+  Loaded { brain, state, stdout, history }
 }
 
 fn follow(take loaded: Loaded, options: Options) -> u8 {
-  Loaded { brain, kept, stdout, history } = take loaded
-  pool = helpers.Options {
+  Loaded { brain, state, stdout, history } = take loaded
+  helper_options = helpers.Options {
     program: options.helper,
     max_running: options.jobs,
     time_limit: options.timeout else forever,
@@ -80,7 +80,13 @@ fn follow(take loaded: Loaded, options: Options) -> u8 {
     retry_delay: options.retry_delay,
   }
 
-  problems = follower.run(Tracker.new(brain, policy), pool, kept, stdout, history) catch stop {
+  problems = follower.run(
+    Tracker.new(brain, policy),
+    helper_options,
+    state,
+    stdout,
+    history,
+  ) catch stop {
     return match stop {
       :input_failed(reason) => report(2, "can't read the edits: {reason}")
       :input_differs(line) => report(2, "line {line} isn't the one that an earlier run dealt with")

@@ -17,9 +17,9 @@ fn open_file() -> io.File? {
   if io.stat("/dev/stdout")?.kind == :file { io.open("/dev/stdout") } else { none }
 }
 
-pub fn Output.write(edit self, lines: Str) {
-  if @file is not none and not lines.is_empty() { @is_synced = false }
-  io.write_stdout(lines)
+pub fn Output.write(edit self, text: Str) {
+  if @file is not none and not text.is_empty() { @is_synced = false }
+  io.write_stdout(text)
 }
 
 pub fn Output.sync(edit self) {

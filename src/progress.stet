@@ -48,12 +48,12 @@ pub type Progress {
   tables: List<Fingerprint> = [],
   earlier_lines: Size = 0,  // How many lines the earlier runs saved.
   // These two are for the lines that have been added since the last `prepare_lines`.
-  unsaved: List<u8> = [],
+  unsaved_lines: List<u8> = [],
   last_added: Size? = none,
 }
 
 // For a run without --state.
-pub fn Progress.unsaved() -> Progress { Progress {} }
+pub fn Progress.never_saved() -> Progress { Progress {} }
 
 // The history is none for a first run.
 pub fn open(folder: Path, take tables: List<Fingerprint>) -> (Progress, History?) {
@@ -84,24 +84,25 @@ pub fn Progress.prepare_shape(edit self, cell: CellId) { @stage(:published(cell)
 // count if it has none.
 pub fn Progress.add_line(edit self, number: Size, line: [u8]) {
   if @journal is none or not line.ends_with("\n") { return }
-  if number > @earlier_lines { @unsaved.extend(line) }
+  if number > @earlier_lines { @unsaved_lines.extend(line) }
   @last_added = number
 }
 
 // The lines themselves are committed at once. Once any part of their events may have been seen, a
 // later run mustn't give their identifiers to other cells, or publish the cells that they retired.
 pub fn Progress.prepare_lines(edit self) {
-  claim if succeeds and old @last_added is not none and not (old @unsaved).is_empty() {
+  claim if succeeds and old @last_added is not none and not (old @unsaved_lines).is_empty() {
     Progress.commit returned _
   }
 
   claim before Progress.commit(_) {
-    Progress.stage.calls.size == 1 and Progress.stage(entry: Entry.lines(old @unsaved)) returned _
+    Progress.stage.calls.size == 1
+      and Progress.stage(entry: Entry.lines(old @unsaved_lines)) returned _
   }
 
   last = @last_added.take() else return
-  if not @unsaved.is_empty() {
-    @stage(:lines(replace(edit @unsaved, [])))
+  if not @unsaved_lines.is_empty() {
+    @stage(:lines(replace(edit @unsaved_lines, [])))
     @commit()
   }
 

@@ -51,9 +51,9 @@ test "lines are kept before their events are printed, and only once" {
     progress.confirm()
   })
 
-  expect history() is some(kept)
-    and kept.log == "# one\r\n\ncut a b\n".bytes
-    and kept.reported_line == 3
+  expect history() is some(earlier)
+    and earlier.log == "# one\r\n\ncut a b\n".bytes
+    and earlier.reported_line == 3
 }
 
 test "a shape is published once it's confirmed" {
@@ -68,7 +68,7 @@ test "a shape is published once it's confirmed" {
     progress.confirm()
   })
 
-  expect history() is some(kept) and kept.published.keys() == [4, 6]
+  expect history() is some(earlier) and earlier.published.keys() == [4, 6]
 }
 
 test "entries that can't be read are damage" {
