@@ -290,28 +290,17 @@ fn Follower.handle_answer(edit self, cell: CellId, take answer: Answer) {
   }
 }
 
-// Helpers are served while this waits, or a slow reader would make them run out of time.
 fn Follower.print(edit self, text: Str) {
-  tasks.cancel_when_with(
-    edit @pool,
-    () => @stdout.write(text),
-    (edit pool) => pool.serve(),
-  ) catch e {
-    fail Stop.output_lost(e)
-  }
+  @pool.serve_during(() => @stdout.write(text)) catch e { fail Stop.output_lost(e) }
 }
 
-// Helpers are served while this waits too, since a disk can be slow.
 fn Follower.sync(edit self) {
   // The state says what has been printed, so that has to reach the disk first.
   claim before Progress.sync(_) { Output.sync returned _ }
   claim Output.write never called
 
-  tasks.cancel_when_with(edit @pool, () => @stdout.sync(), (edit pool) => pool.serve()) catch e {
-    fail Stop.output_lost(e)
-  }
-
-  tasks.cancel_when_with(edit @pool, () => @state.sync(), (edit pool) => pool.serve())
+  @pool.serve_during(() => @stdout.sync()) catch e { fail Stop.output_lost(e) }
+  @pool.serve_during(() => @state.sync())
   @next_sync.note_sync()
 }
 

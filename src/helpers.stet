@@ -184,9 +184,12 @@ fn Helpers.collect(edit self, cell: CellId, bytes: [u8]) {
   }
 }
 
-// Feeds and reads the helpers until it's canceled.
-pub fn Helpers.serve(edit self) {
-  while not tasks.is_canceled() { @wait() }
+// Feeds and reads the helpers while `work` waits, or a slow reader or disk would make them run out
+// of time.
+pub fn Helpers.serve_during<E>(edit self, work: fn() fails E) {
+  tasks.cancel_when_with(edit self, work, (edit pool) => {
+    while not tasks.is_canceled() { pool.wait() }
+  })
 }
 
 // Serves helpers that have been left alone for a while. If their traffic shows that a pipe may have
