@@ -7,12 +7,14 @@ import ./cells { CellId }
 import ./edits
 import ./events { Edited, Event, Failed, Refused, Resumed, Start, Wanted }
 import ./helpers { Answer, Helpers }
+import ./input { Arrival }
 import ./output { Output }
 import ./progress { History, Progress }
+import ./stop { Stop, heed_signals }
 import ./sync_timer { SyncTimer }
 import ./tracker { Tracker }
 
-const chunk_bytes = 1 << 16
+const batch_bytes = 1 << 16  // The `start` events are printed in batches of about this size.
 
 // Nothing else happens while edits are applied, and a chunk of cuts through a large cell can take
 // minutes. So they're applied in turns, with a break after each.
@@ -23,15 +25,6 @@ const turn_time = 10ms
 const break_ratio = 4
 const max_break_time = 5s  // A turn can seem to take hours, if the follower was suspended.
 
-pub type Stop =
-  | input_failed(system.FsError)
-  | input_differs(line: Int)
-  | input_lacks(line: Int)
-  | output_lost(io.Error)
-  | cannot_save(io.Error)
-  | cannot_run(Text)
-  | canceled
-
 // What went wrong in a run that reached the end of its input.
 pub data Problems { refused_edits: Int = 0, failed_shapes: Int = 0 }
 
@@ -41,7 +34,7 @@ type Follower {
   state: Progress,
   stdout: Output,
   next_sync: SyncTimer = SyncTimer {},
-  input: streams.LineReader,
+  reader: streams.LineReader,
   has_input_ended: Bool = false,
   time_since_break: Duration = 0s,  // Only the time spent applying edits counts.
   has_reported_shortage: Bool = false,
@@ -78,12 +71,12 @@ pub fn run(
     pool: Helpers.new(options),
     state,
     stdout,
-    input: streams.LineReader.new(system.no_limit),
+    reader: streams.LineReader.new(system.no_limit),
   }
 
   follower.follow(history) catch e {
     follower.pool.stop_all()
-    if tasks.is_canceled() { fail Stop.canceled }
+    if tasks.is_canceled() { fail Stop.signaled }
     fail match e {
       Stop(stop) => stop
       io.Error(error) => Stop.cannot_save(error)
@@ -98,10 +91,10 @@ fn Follower.follow(edit self, take history: History?) {
   claim if succeeds { @has_input_ended and @tracker.schedule.jobs.is_empty() }
 
   // Cells only stop waiting to settle when there can be no more edits.
-  claim before Tracker.end_edits(_, _) { last Follower.wait returned :closed }
+  claim before Tracker.end_edits(_, _) { last Follower.wait returned :ended }
 
   // A later run prints nothing, and starts no helper, until its input has matched.
-  claim before Follower.print(_, _) { old history is none or match_input returned _ }
+  claim before Follower.print(_, _) { old history is none or input.match_log returned _ }
   claim before Helpers.start(_, _, _) { old history is none or Follower.resume returned _ }
 
   match take history {
@@ -113,24 +106,22 @@ fn Follower.follow(edit self, take history: History?) {
       and @tracker.schedule.jobs.is_empty()
       and @pool.is_idle()
       and @is_synced()) {
-    if tasks.is_canceled() { fail Stop.canceled }
+    if tasks.is_canceled() { fail Stop.signaled }
     match @wait() {
-      :ok(chunk) => {
+      :chunk(chunk) => {
         @apply_input(chunk)
         @next_sync.note_edits(Clock.monotonic())
       }
-      :closed => {
+      :ended => {
         @has_input_ended = true
         @apply_input([])
         @tracker.end_edits(Clock.monotonic())
         @next_sync.note_end_of_edits(Clock.monotonic())
       }
-      :failed(reason) => fail Stop.input_failed(reason)
-      :malformed => fail Stop.input_failed(:other)
       // Edits come first, since one that's waiting to be read may retire any cell. So other work is
       // done only when there's no input, and a step at a time. That includes syncing the state,
       // which would slow a long log down.
-      :timed_out | :canceled => {
+      :nothing => {
         @next_sync.note_pause(Clock.monotonic())
         if @time_until_sync() > 0s { @work_on_shapes() } else { @sync() }
       }
@@ -140,14 +131,14 @@ fn Follower.follow(edit self, take history: History?) {
 
 // Takes up where the earlier runs left off.
 fn Follower.resume(edit self, take history: History) {
-  claim before match_input(log) { log == old history.log }
+  claim before input.match_log(log) { log == old history.log }
   claim before Tracker.resume(_, published, _) { identical(published, old history.published) }
-  claim if succeeds { match_input returned _ and Tracker.resume called }
+  claim if succeeds { input.match_log returned _ and Tracker.resume called }
 
-  match_input(history.log)
+  input.match_log(history.log)
 
   var log = take history.log
-  while @input.number < history.reported_line and @next_line(edit log) {
+  while @reader.number < history.reported_line and @next_line(edit log) {
     _ = @apply_line()
     heed_signals()
   }
@@ -160,29 +151,9 @@ fn Follower.resume(edit self, take history: History) {
   @apply_input(log)
 }
 
-// Reads just as much input as the log has, and fails unless it's the same.
-fn match_input(log: [u8]) {
-  var matched = 0
-  while matched < log.size {
-    chunk = match Stdin.read(min(log.size - matched, chunk_bytes)) {
-      :ok(chunk) => chunk
-      :closed => fail Stop.input_lacks(line_at(log, matched))
-      :failed(reason) => fail Stop.input_failed(reason)
-      :malformed => fail Stop.input_failed(:other)
-      :timed_out | :canceled => fail Stop.canceled
-    }
-
-    for byte in chunk {
-      if byte != log[matched] { fail Stop.input_differs(line_at(log, matched)) }
-      matched += 1
-    }
-  }
-}
-
-fn line_at(log: [u8], offset: Int) -> Int { log[..offset].count(byte => byte == '\n') + 1 }
-
-// Returns the next input, or `:canceled` if a helper or a timer needs attention and there's none.
-fn Follower.wait(edit self) -> Stdin.read {
+// Returns the next input, or `:nothing` if there's none and a helper, a timer or a signal needs
+// attention.
+fn Follower.wait(edit self) -> Arrival {
   delay = min(@time_until_work(), @time_until_sync())
   has_input_ended = @has_input_ended
   tasks.cancel_when_with(
@@ -192,10 +163,10 @@ fn Follower.wait(edit self) -> Stdin.read {
   )
 }
 
-fn read_input(has_ended: Bool) -> Stdin.read {
-  if not has_ended { return Stdin.read(chunk_bytes) }
+fn read_input(has_ended: Bool) -> Arrival {
+  if not has_ended { return input.next() }
   _ = tasks.sleep(forever)
-  :canceled
+  :nothing
 }
 
 // The output can be behind by itself, since an event such as `failed` doesn't change the state.
@@ -309,7 +280,7 @@ fn Follower.print_starting_cells(edit self) {
   var text = ""
   for cell in 1..=@tracker.brain.cells.last_id() {
     text.add(Event.start(Start { cell, fragments: @tracker.brain.fragment_names(cell) }).line())
-    if text.size >= chunk_bytes { @print(replace(edit text, "")) }
+    if text.size >= batch_bytes { @print(replace(edit text, "")) }
   }
 
   @print(text)
@@ -321,7 +292,7 @@ fn Follower.apply_input(edit self, take chunk: List<u8>) {
 
   var text = "", turn_began = Clock.monotonic() - @time_since_break
   while @next_line(edit chunk) {
-    @state.add_line(@input.number, @input.line_with_ending())
+    @state.add_line(@reader.number, @reader.line_with_ending())
     if @apply_line() is some(event) { text.add(event.line()) }
     @time_since_break = Clock.monotonic() - turn_began
     if @time_since_break >= turn_time {
@@ -353,12 +324,8 @@ fn Follower.take_break(edit self) {
   heed_signals()
 }
 
-fn heed_signals() {
-  if not tasks.yield_now() { fail Stop.canceled }
-}
-
 fn Follower.next_line(edit self, edit chunk: List<u8>) -> Bool {
-  @input.next_from_buffer(edit chunk, @has_input_ended) catch _ { panic("a line has no limit") }
+  @reader.next_from_buffer(edit chunk, @has_input_ended) catch _ { panic("a line has no limit") }
 }
 
 // Applies the input's current line, and returns what to report, unless it's blank or a comment.
@@ -394,9 +361,9 @@ fn Follower.apply_line(edit self) -> Event? {
     identical(@tracker, old @tracker)
   }
 
-  line = @input.number
+  line = @reader.number
   {
-    match try edits.parse(@input.line_with_ending(), @tracker.brain) {
+    match try edits.parse(@reader.line_with_ending(), @tracker.brain) {
       :make(next) => {
         change = @tracker.apply(next, Clock.monotonic())
         for cell in change.retired { @pool.cancel(cell) }

@@ -95,7 +95,7 @@ fn follow(take loaded: Loaded, options: Options) -> u8 {
       :output_lost(e) => report(3, "output was lost: {e}")
       :cannot_save(e) => report(3, "can't write the state: {e}")
       :cannot_run(reason) => report_helper(options, reason)
-      :canceled => 1  // main ends by the signal.
+      :signaled => 1  // main ends by the signal.
     }
   }
 
