@@ -13,17 +13,9 @@ import ./progress { History, Progress }
 import ./stop { Stop, heed_signals }
 import ./sync_timer { SyncTimer }
 import ./tracker { Tracker }
+import ./turns { Turn }
 
 const batch_bytes = 1 << 16  // The `start` events are printed in batches of about this size.
-
-// Nothing else happens while edits are applied, and a chunk of cuts through a large cell can take
-// minutes. So they're applied in turns, with a break after each.
-const turn_time = 10ms
-
-// A helper that reads or prints a lot spends most of a turn waiting on its pipe. It then gets a
-// break that's this many times as long, so the turns add at most a quarter to its time.
-const break_ratio = 4
-const max_break_time = 5s  // A turn can seem to take hours, if the follower was suspended.
 
 // What went wrong in a run that reached the end of its input.
 pub data Problems { refused_edits: Int = 0, failed_shapes: Int = 0 }
@@ -36,7 +28,7 @@ type Follower {
   next_sync: SyncTimer = SyncTimer {},
   reader: streams.LineReader,
   has_input_ended: Bool = false,
-  time_since_break: Duration = 0s,  // Only the time spent applying edits counts.
+  turn: Turn = Turn {},
   has_reported_shortage: Bool = false,
   problems: Problems = Problems {},
 }
@@ -290,15 +282,15 @@ fn Follower.print_starting_cells(edit self) {
 fn Follower.apply_input(edit self, take chunk: List<u8>) {
   claim never uses Follower.print except [Follower.report_edits]
 
-  var text = "", turn_began = Clock.monotonic() - @time_since_break
+  var text = ""
+  @turn.begin_chunk()
   while @next_line(edit chunk) {
     @state.add_line(@reader.number, @reader.line_with_ending())
     if @apply_line() is some(event) { text.add(event.line()) }
-    @time_since_break = Clock.monotonic() - turn_began
-    if @time_since_break >= turn_time {
+    @turn.count_line()
+    if @turn.is_over() {
       @report_edits(replace(edit text, ""))
-      @take_break()
-      turn_began = Clock.monotonic()
+      @turn.take_break(edit @pool)
     }
   }
 
@@ -315,13 +307,6 @@ fn Follower.report_edits(edit self, text: Str) {
   @state.prepare_lines()
   @print(text)
   @state.confirm()
-}
-
-// Serves the helpers and heeds a signal. Their answers still wait for the rest of the edits.
-fn Follower.take_break(edit self) {
-  @pool.catch_up(min(@time_since_break * break_ratio, max_break_time))
-  @time_since_break = 0s
-  heed_signals()
 }
 
 fn Follower.next_line(edit self, edit chunk: List<u8>) -> Bool {

@@ -18,7 +18,7 @@ pub data Options {
 pub const grace = 2s
 
 // A pipe holds 64 KB, or as little as half of that if the writes don't fill its pages.
-const full_pipe_bytes = 32 << 10
+pub const full_pipe_bytes = 32 << 10
 
 // Input is sent in pieces, since only the end of a send shows that a helper is reading.
 const piece_bytes = full_pipe_bytes / 2
@@ -46,7 +46,7 @@ pub type Helpers {
   answers: Deque<(CellId, Answer)> = Deque(),
   // The last start found too many files open, and no helper has ended since.
   is_short_of_files: Bool = false,
-  traffic: Int = 0,  // How many bytes have been sent or read since the last `catch_up`.
+  pub readonly traffic: Int = 0,  // How many bytes have been sent or read since `reset_traffic`.
 }
   // Room is only waited for while there's a helper whose end will make some.
   claim if @is_short_of_files { not @outputs.is_empty() }
@@ -85,6 +85,8 @@ pub fn Helpers.is_idle(self) -> Bool { @places_taken() == 0 }
 pub fn Helpers.has_answer(self) -> Bool { not @answers.is_empty() }
 
 pub fn Helpers.take_answer(edit self) -> (CellId, Answer)? { @answers.pop_front() }
+
+pub fn Helpers.reset_traffic(edit self) { @traffic = 0 }
 
 // Returns false if the cell has to wait for another helper to end, and no answer will come.
 pub fn Helpers.start(edit self, cell: CellId, fragments: [Text]) -> Bool {
@@ -192,15 +194,8 @@ pub fn Helpers.serve_during<E>(edit self, work: fn() fails E) {
   })
 }
 
-// Serves helpers that have been left alone for a while. If their traffic shows that a pipe may have
-// filled or run dry meanwhile, that goes on for `extra`, or until they've all ended.
-pub fn Helpers.catch_up(edit self, extra: Duration) {
-  @serve_for(1ms)
-  if @traffic >= full_pipe_bytes { @serve_for(extra) }
-  @traffic = 0
-}
-
-fn Helpers.serve_for(edit self, time: Duration) {
+// Feeds and reads the helpers for this long, or until they've all ended.
+pub fn Helpers.serve_for(edit self, time: Duration) {
   tasks.limit_waits(time, () => {
     while not (@outputs.is_empty() or tasks.is_canceled()) { @wait() }
   })
