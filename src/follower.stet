@@ -115,7 +115,7 @@ fn Follower.follow(edit self, take history: History?) {
       // which would slow a long log down.
       :nothing => {
         @next_sync.note_pause(Clock.monotonic())
-        if @time_until_sync() > 0s { @work_on_shapes() } else { @sync() }
+        if @sync_advice() is :sync_now { @sync() } else { @work_on_shapes() }
       }
     }
   }
@@ -146,7 +146,7 @@ fn Follower.resume(edit self, take history: History) {
 // Returns the next input, or `:nothing` if there's none and a helper, a timer or a signal needs
 // attention.
 fn Follower.wait(edit self) -> Arrival {
-  delay = min(@time_until_work(), @time_until_sync())
+  delay = min(@time_until_work(), @max_wait_for_syncing())
   has_input_ended = @has_input_ended
   tasks.cancel_when_with(
     edit @pool,
@@ -164,8 +164,17 @@ fn read_input(has_ended: Bool) -> Arrival {
 // The output can be behind by itself, since an event such as `failed` doesn't change the state.
 fn Follower.is_synced(self) -> Bool { @stdout.is_synced and @state.is_synced() }
 
-fn Follower.time_until_sync(self) -> Duration {
-  @next_sync.time_left(@is_synced(), Clock.monotonic())
+fn Follower.sync_advice(self) -> sync_timer.Advice {
+  @next_sync.advice(@is_synced(), Clock.monotonic())
+}
+
+// How long the loop may wait for input, as far as syncing goes.
+fn Follower.max_wait_for_syncing(self) -> Duration {
+  match @sync_advice() {
+    :look_for_pause | :sync_now => 0s
+    :sync_in(delay) => delay
+    :nothing_to_sync => forever
+  }
 }
 
 fn Follower.time_until_work(self) -> Duration {

@@ -23,9 +23,17 @@ pub fn SyncTimer.note_pause(edit self, now: MonotonicTime) {
 
 pub fn SyncTimer.note_sync(edit self) { @caught_up_at = none }
 
-// After a sync this is 0s until `note_pause`, so that the caller looks for a pause before it waits.
-pub fn SyncTimer.time_left(self, is_synced: Bool, now: MonotonicTime) -> Duration {
-  since = @caught_up_at else return 0s
-  if is_synced { return forever }
-  max(min(@trickle_ends, since + max_delay) - now, 0s)
+pub type Advice =
+  // The delay only starts at a pause, so find out at once whether any input is waiting. That goes
+  // even if everything is synced, or an edit that comes after a long silence would be put off.
+  | look_for_pause
+  | nothing_to_sync
+  | sync_in(Duration)
+  | sync_now
+
+pub fn SyncTimer.advice(self, is_synced: Bool, now: MonotonicTime) -> Advice {
+  since = @caught_up_at else return :look_for_pause
+  if is_synced { return :nothing_to_sync }
+  due = min(@trickle_ends, since + max_delay)
+  if due <= now { :sync_now } else { :sync_in(due - now) }
 }
