@@ -215,9 +215,8 @@ pub fn Cells.join(edit self, a: Fragment, b: Fragment) -> Change {
 
   parents: List<CellId> = [min(@cell_of(a), @cell_of(b)), max(@cell_of(a), @cell_of(b))]
   if not @links.join(a, b) { return Change {} }
-  @births.push(Birth { anchor: a, parents })
-  @id_of_group[@links.group_of(a)] = @births.size
-  Change { retired: parents, created: [@births.size] }
+  joined = add_cell(edit @births, edit @id_of_group, @links, a, parents)
+  Change { retired: parents, created: [joined] }
 }
 
 // Removes a link. If no other path connects its ends, two new cells replace theirs, and `a` is in
@@ -239,12 +238,27 @@ pub fn Cells.cut(edit self, a: Fragment, b: Fragment) -> Change {
 
   parents: List<CellId> = [@cell_of(a)]
   if not @links.cut(a, b) { return Change {} }
-  @id_of_group.push(0)
-  @births.push(Birth { anchor: a, parents })
-  @id_of_group[@links.group_of(a)] = @births.size
-  @births.push(Birth { anchor: b, parents })
-  @id_of_group[@links.group_of(b)] = @births.size
-  Change { retired: parents, created: [@births.size - 1, @births.size] }
+  side_a = add_cell(edit @births, edit @id_of_group, @links, a, parents)
+  side_b = add_cell(edit @births, edit @id_of_group, @links, b, parents)
+  Change { retired: parents, created: [side_a, side_b] }
+}
+
+// Gives the next identifier to the group that `anchor` is in, and returns it. This takes the fields
+// and not the Cells, whose claims don't hold in the middle of an edit.
+fn add_cell(
+  edit births: List<Birth>,
+  edit id_of_group: List<CellId>,
+  links: Links,
+  anchor: Fragment,
+  parents: [CellId],
+) -> CellId {
+  births.push(Birth { anchor, parents })
+  cell = births.size
+
+  // The group that a cut has just split off is the only one that has no entry yet.
+  group = links.group_of(anchor)
+  if group == id_of_group.size { id_of_group.push(cell) } else { id_of_group[group] = cell }
+  cell
 }
 
 // The retired cells' fragments are now in cells whose identifiers have never been used, and every

@@ -8,13 +8,15 @@
 import io
 import xxh { Xxh64 }
 
+const mark_bytes = 1
+const slot_bytes = 8 + 8  // A slot has a size and a checksum.
+const head_bytes = mark_bytes + 2 * slot_bytes
+
 // The marks differ in several bits, so that damage is unlikely to turn one into the other.
 table Slot | mark: u8 | at: Int {
-  first    | 'a'      | 1
-  second   | 'Z'      | 17
+  first    | 'a'      | mark_bytes
+  second   | 'Z'      | mark_bytes + slot_bytes
 }
-
-const head_bytes = 33
 
 pub data Damaged {}
 pub data InUse {}

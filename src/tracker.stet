@@ -146,8 +146,15 @@ pub fn Tracker.resume(edit self, published: Set<CellId>, now: MonotonicTime) -> 
 
   @published = published
   @published.retain(cell => @brain.cells.is_current(cell))
+
+  // The replay scheduled published cells too, and began the others' waits too early.
   @schedule = Schedule.new(@schedule.policy)
-  @schedule.follow(Change { created: owed }, now)
+  for at, cell in owed {
+    invariant every other: CellId { @schedule.jobs.has(other) == owed[..at].has(other) }
+
+    @schedule.add(cell, now)
+  }
+
   owed
 }
 
