@@ -48,44 +48,57 @@ or a failed sync can cost.
     reaches the disk before each sync of the state.
 
 ## Other rules
+**Edits and requests**
 - The starting cells get no shapes unless they're wanted. They're numbered from 1, in the order of their
   first fragments.
 - Of the two cells that `cut A B` makes, the one with A gets the lower identifier.
-- A join within one cell adds its link and changes no identifier. Making a link twice is the same as
-  making it once.
-- Editing settles for each cell, and not for the whole brain.
-- An edit that changes no cell restarts that cell's wait to settle, but doesn't stop its helper.
-  A refused edit doesn't restart the wait.
-- These are refused: a cut where there's no link, an unknown fragment, the same fragment twice, and a
-  last line with no line ending, which may be part of a different edit.
-- Edits that are waiting to be read are applied before a shape is requested or published, even if
-  they never pause. So replaying a log from a file only makes the shapes of the cells that survive it,
-  and input that comes faster than it can be applied holds up every shape. Applying includes writing
-  the lines and their events, and the breaks for busy helpers, but not syncing.
-- An unchanged cell's shape isn't published again when a partner changes. So an older shape may name a
-  partner that has since been retired, and the newer of two partners' shapes has their count.
-- Ancestry goes back to the starting cells, so it grows with the number of edits in a cell's past.
-- Shapes are requested in the order that they fall due, and published in the order that they finish.
-  Cells that fall due together, as at the end of the input, go by identifier.
+- Making a link twice is the same as making it once.
+- An edit is refused if it has an unknown fragment or the same fragment twice. So is a last line with no
+  line ending, which may be part of a different edit or request.
 - A request that comes during a cell's last attempt adds no attempts.
 - A request for a cell that was published and then retired is refused as retired.
 - Where a reason repeats a request's word, bytes that aren't UTF-8 are shown as U+FFFD.
-- Once a start has found too many files open, no cell's helper is started until a running one has ended.
-  One that's being stopped counts as running.
+
+**Shapes**
+- No helper starts while edits are waiting to be read. So replaying a log from a file only makes the shapes
+  of the cells that survive it, and input that comes faster than it can be applied holds up every shape.
+  Applying includes writing the lines and their events, and the breaks for busy helpers, but not syncing.
+- Shapes are published in the order that they finish. Cells that fall due together, as at the end of the
+  input, start in order of their identifiers.
+- An older shape may name a partner that has since been retired. The newer of two partners' shapes has
+  their count.
+- A contact between two fragments of one cell is in both that cell's `outputs` and its `inputs`.
+- A shape lists its fragments in their table's order, and other cells by identifier. Its counts leave out
+  the cells that it has no contacts with.
+
+**Helpers**
+- The helper is checked before the tables and the state, even if no shape would be owed. So a run that
+  refuses it prints no event and makes no folder. One that turns out unusable later, as when it has been
+  removed or its `#!` line is wrong, ends the run with 2 when a shape falls due.
 - A helper has failed if it prints nothing but whitespace, or answers after its time is up. Its
   standard error goes to the follower's.
 - If a helper both prints too much and runs out of time, in either order, the reason is that it printed
   too much. Its 2 seconds to stop count from the first cause.
 - Processes that a helper leaves behind have 2 seconds to finish, or they're killed and it has failed.
-  What they print is part of the shape, and their exit codes aren't seen.
-- A contact between two fragments of one cell is in both that cell's `outputs` and its `inputs`.
-- A shape lists its fragments in their table's order, and other cells by identifier.
-- SIGINT, SIGTERM and SIGHUP stop the helpers, and end the run without the shapes that were owed.
+- Once a start has found too many files open, the next comes when a running helper has ended, with no
+  `--retry-delay`. One that's being stopped counts as running. If none is running, the attempt has failed.
+- SIGINT, SIGTERM, SIGHUP and any error that ends the run stop the helpers, without the shapes that were
+  owed.
+
+**The state**
+- Runs on a state are first runs, and may have any tables, until one has printed all its `start` events.
 - A line has been dealt with once its event is about to be printed. So after a run that was cut off,
   the lines that have to match may go beyond `resumed`'s `line`, and beyond the last event that got out.
-- The cells in `owed` begin their wait to settle when `resumed` is printed.
+- The cells in `owed` have all their attempts, and begin their wait to settle when `resumed` is printed.
 - A `want` line that was refused by a version without requests counts as a request when it's replayed.
-- A run that finds the state in use doesn't wait for it.
-- Other files in the state's folder are ignored, though the helper can't be one of them. A folder without
-  the file `journal` has no state.
-- The helper is checked before the tables and the state, so a run that refuses it makes no folder.
+- Other files in the state's folder are ignored, and a folder without the file `journal` has no state. The
+  helper can't be reached through that folder, and nor can a table that's a link to somewhere else.
+
+**Syncs**
+- The state is synced whenever no input is waiting, and before a run ends with 0 or 1, but not when a
+  signal or an error stops it. While edits trickle in, a sync is put off for up to a second, or until none
+  has come for a quarter of a second.
+- Lines that a power cut took from the state aren't matched. So if the next replay stalls, it may publish a
+  cell that they retired.
+- The output is only synced with `--state`, and only its contents, not its name in its folder. A file that
+  can't be opened for reading as /dev/stdout, or whose file system has no syncs, is treated like a pipe.
